@@ -1,0 +1,27 @@
+// The water clock. Time is counted in ticks, water in drops, and distance from the spout in the
+// picture's own pixels. All three are whole numbers, so a timing plays out the same everywhere.
+
+pub const ticks_per_second = 60
+
+// An open spout lets out one drop each tick, so a full jar is twenty seconds of speech.
+pub const jarful = 1200
+
+// Every drop takes this long to come down to the height of a raised cup.
+pub const flight_ticks = 54
+
+pub type Water = Int where 0 <= it <= jarful
+
+// How far from the spout the stream comes down to the cups, with this much water in the jar.
+pub fn reach(water: Water) -> Int { 16 + water * 3 / 4 }
+
+// How far a drop flies. Drops are numbered from 0, in the order in which they leave the jar.
+pub fn reach_of_drop(number: Water) -> Int { reach(jarful - number) }
+
+pub proof fn less_water_never_reaches_farther(less: Water, more: Water) {
+  claim if less <= more { reach(less) <= reach(more) }
+  claim if less + 2 <= more { reach(less) < reach(more) }
+}
+
+expect reach(jarful) == 916
+expect reach(600) == 466
+expect reach_of_drop(jarful - 1) == 16
