@@ -1,0 +1,118 @@
+// One trial in progress. This is the whole game, without a picture: call `tick` sixty times a
+// second, and say whether the button is held.
+import ./jar { Water, flight_ticks, jarful, reach_of_drop }
+import ./shade { Shade, cup_radius }
+
+// Where a drop ended. A seat is a juror's place in the jury.
+pub type Fate = cup(seat: Int) | floor
+
+pub type Mind = undecided | won | passed_over
+
+pub type Cupful = Int where 1 <= it <= jarful
+
+pub type Hearing {
+  pub readonly jury: List<Shade>,
+  pub readonly cupful: Cupful,
+  pub readonly clock: Int = 0,
+  // When each drop so far left the jar, by its number.
+  pub readonly poured_at: List<Int> = [],
+  // Where each drop ended, by its number. Those that were poured and aren't here are in the air.
+  pub readonly fates: List<Fate> = [],
+  // How many drops each seat has caught.
+  pub readonly cups: List<Int>,
+  pub readonly spilled: Int = 0,
+}
+  claim @fates.size <= @poured_at.size <= jarful and @cups.size == @jury.size
+  // Every drop that has come down is in one cup or on the floor.
+  claim @cups.sum() + @spilled == @fates.size
+  claim @spilled == @fates.count(fate => fate == :floor)
+  claim every seat in 0..@cups.size { @cups[seat] == @fates.count(fate => fate == :cup(seat)) }
+  claim every drops in @cups { 0 <= drops <= @cupful }
+  // Drops leave one at a time, and none stays in the air for longer than its flight.
+  claim every time in @poured_at { time <= @clock }
+  claim every drop in @fates.size..@poured_at.size { @clock < @poured_at[drop] + flight_ticks }
+  claim every later in 0..@poured_at.size {
+    every earlier in 0..later { @poured_at[earlier] < @poured_at[later] }
+  }
+
+pub fn Hearing.new(jury: [Shade], cupful: Cupful) -> Hearing {
+  Hearing { jury, cupful, cups: List.filled(jury.size, 0) }
+}
+
+pub fn Hearing.water(self) -> Water { jarful - @poured_at.size }
+
+pub fn Hearing.votes(self) -> Int { @cups.count(drops => drops == @cupful) }
+
+pub fn majority_of(jurors: Int) -> Int { jurors / 2 + 1 }
+
+pub fn Hearing.has_majority(self) -> Bool {
+  claim result == (@votes() > @jury.size - @votes())
+
+  @votes() >= majority_of(@jury.size)
+}
+
+pub fn Hearing.is_over(self) -> Bool {
+  claim result == (@cups.sum() + @spilled == jarful)
+
+  @fates.size == jarful
+}
+
+// A shade is passed over once no drop that's left can come down anywhere on its beat.
+pub fn Hearing.mind(self, seat: Int) -> Mind {
+  if @cups[seat] == @cupful { return :won }
+  is_too_far = reach_of_drop(@fates.size) < @jury[seat].nearest - cup_radius
+  if is_too_far or @is_over() { :passed_over } else { :undecided }
+}
+
+pub fn Hearing.minds(self) -> List<Mind> { List.filled_by(@jury.size, seat => @mind(seat)) }
+
+// Once there's nobody left to persuade, the rest of the water runs out by itself.
+pub fn Hearing.tick(edit self, is_held: Bool) {
+  claim @clock == old @clock + 1 and @jury == old @jury and @cupful == old @cupful
+  claim old @water() - 1 <= @water() <= old @water()
+  claim if is_held and old @water() > 0 { @water() == old @water() - 1 }
+  claim every seat in 0..@jury.size {
+    if not is_held and @mind(seat) == :undecided { @water() == old @water() }
+  }
+
+  // A vote is never taken back, and whoever is passed over is out of reach forever.
+  claim every seat in 0..@jury.size {
+    if (old self).mind(seat) != :undecided {
+      @mind(seat) == (old self).mind(seat) and @cups[seat] == (old @cups)[seat]
+    }
+  }
+
+  @pass_time()
+  if @water() > 0 and (is_held or not @minds().has(:undecided)) { @poured_at.push(@clock) }
+}
+
+// Moves the clock on, and lands the oldest drop in the air if its flight is over.
+fn Hearing.pass_time(edit self) {
+  @clock += 1
+  drop = @fates.size
+  if @poured_at.get(drop) != @clock - flight_ticks { return }
+
+  fate = fate_at(reach_of_drop(drop), @clock, @jury, @cups, @cupful)
+  @fates.push(fate)
+  match fate {
+    :cup(seat) => @cups[seat] += 1
+    :floor => @spilled += 1
+  }
+}
+
+// A drop goes into a raised cup that's under it and has room, and is spilled only if there's none.
+pub fn fate_at(spot: Int, clock: Int, jury: [Shade], cups: [Int], cupful: Int) -> Fate {
+  require cups.size == jury.size
+  claim match result {
+    :cup(seat) => 0 <= seat < jury.size and cups[seat] < cupful and jury[seat].is_under(spot, clock)
+    :floor => every seat in 0..jury.size {
+      cups[seat] >= cupful or not jury[seat].is_under(spot, clock)
+    }
+  }
+
+  for seat, shade in jury {
+    if cups[seat] < cupful and shade.is_under(spot, clock) { return :cup(seat) }
+  }
+
+  :floor
+}
