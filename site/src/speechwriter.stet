@@ -1,0 +1,104 @@
+// Finds a winning timing for each trial. The search runs when the page is built, and isn't trusted:
+// its answer is played through a real hearing, and `stet prove` fails unless that wins.
+import ./hearing { Hearing, fate_at }
+import ./jar { flight_ticks, jarful, reach_of_drop, ticks_per_second }
+import ./shade { Shade, cup_radius }
+import ./trials { Trial }
+
+// No press or pause is shorter than this, so that a hand could follow the timing.
+const breath = ticks_per_second / 4
+
+// A cup that hasn't come under the stream in this long is given up on, so the search always ends.
+const patience = 10 * ticks_per_second
+
+// The button is held while the hearing's clock is in `from..to`.
+pub data Hold { from: Int, to: Int }
+
+pub data Timing { holds: List<Hold> = [] }
+
+pub fn Timing.is_held(self, clock: Int) -> Bool { @holds.any(hold => hold.from <= clock < hold.to) }
+
+// Each cup is offered a breath more than it holds, which leaves room for a little clumsiness.
+const timings: List<Timing> = Trial.all.map(trial => plan(trial.jury(), trial.cupful + breath))
+
+pub fn winning_timing(trial: Trial) -> Timing { timings[Int(trial)] }
+
+const trials_won: List<Trial> = Trial.all.filter(trial => wins(trial, winning_timing(trial)))
+
+pub proof fn every_trial_has_a_winning_timing(trial: Trial) { claim trials_won.has(trial) }
+
+fn wins(trial: Trial, timing: Timing) -> Bool {
+  hearing = play(trial, timing)
+  hearing.is_over() and hearing.has_majority()
+}
+
+// Follows the timing, and then leaves long enough for a whole jar to run out.
+fn play(trial: Trial, timing: Timing) -> Hearing {
+  var hearing = trial.open()
+  last_release = timing.holds.last()?.to else 0
+  for clock in 0..last_release + jarful + 2 * flight_ticks { hearing.tick(timing.is_held(clock)) }
+
+  hearing
+}
+
+// Keeps each breath back until it would be caught, unless nobody is left at its distance.
+fn plan(jury: [Shade], cupful: Int) -> Timing {
+  var timing = Timing {}, cups = List.filled(jury.size, 0), clock = 0
+  for drop in 0..jarful by breath {
+    if is_worth_waiting(reach_of_drop(drop), jury, cups, cupful) {
+      clock += wait_for_cup(drop, clock, jury, cups, cupful)
+    }
+
+    cups = after_breath(drop, clock, jury, cups, cupful)
+    timing.add_breath(clock)
+    clock += breath
+  }
+
+  timing
+}
+
+fn is_worth_waiting(spot: Int, jury: [Shade], cups: [Int], cupful: Int) -> Bool {
+  for seat, shade in jury {
+    if cups[seat] < cupful and shade.nearest - cup_radius <= spot <= shade.farthest { return true }
+  }
+
+  false
+}
+
+// How long until a breath would finish a cup, or at least be mostly caught.
+fn wait_for_cup(drop: Int, clock: Int, jury: [Shade], cups: [Int], cupful: Int) -> Int {
+  for wait in 0..patience by breath {
+    after = after_breath(drop, clock + wait, jury, cups, cupful)
+    wins_vote = after.count(drops => drops == cupful) > cups.count(drops => drops == cupful)
+    if wins_vote or after.sum() - cups.sum() > breath / 2 { return wait }
+  }
+
+  0
+}
+
+// What the cups would hold after one breath that starts now, with this drop.
+fn after_breath(
+  drop: Int,
+  clock: Int,
+  jury: [Shade],
+  take cups: List<Int>,
+  cupful: Int,
+) -> List<Int> {
+  for step in 0..breath {
+    // A drop that's asked for on one tick leaves on the next.
+    landing = clock + step + 1 + flight_ticks
+    if fate_at(reach_of_drop(drop + step), landing, jury, cups, cupful) is :cup(seat) {
+      cups[seat] += 1
+    }
+  }
+
+  cups
+}
+
+fn Timing.add_breath(edit self, clock: Int) {
+  if edit @holds.last() is some(hold) and hold.to == clock {
+    hold.to += breath
+  } else {
+    @holds.push(Hold { from: clock, to: clock + breath })
+  }
+}

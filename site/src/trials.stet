@@ -1,0 +1,42 @@
+// The night's seven trials.
+import ./hearing { Cupful, Hearing }
+import ./juries
+import ./shade { Shade }
+
+pub table Trial | numeral: Str | title: Str          | cupful: Cupful {
+  figs          | "I"          | "The Sacred Figs"   | 80
+  rooster       | "II"         | "The Plucked Man"   | 105
+  stump         | "III"        | "The Olive Stump"   | 210
+  noses         | "IV"         | "The Stone Noses"   | 90
+  snoring       | "V"          | "The Tragic Snore"  | 100
+  moon          | "VI"         | "The Moon Insulted" | 95
+  living        | "VII"        | "Being Alive"       | 95
+}
+
+pub fn Trial.charge(self) -> Str {
+  match self {
+    :figs => "You are charged with eating eleven figs that belonged to the goddess."
+    :rooster => "You are charged with plucking a rooster and enrolling it as a citizen."
+    :stump => "You are charged with moving a holy stump. The jury is small, and very thirsty."
+    :noses => "You are charged with knocking the nose off every statue in the street."
+    :snoring => "You are charged with snoring through a tragedy. The jury was the chorus."
+    :moon => "You are charged with calling the moon a rock, and within her hearing."
+    :living => "You are charged with going on living without them."
+  }
+}
+
+pub fn Trial.jury(self) -> List<Shade> {
+  match self {
+    :figs => juries.figs
+    :rooster => juries.rooster
+    :stump => juries.stump
+    :noses => juries.noses
+    :snoring => juries.snoring
+    :moon => juries.moon
+    :living => juries.living
+  }
+}
+
+pub fn Trial.open(self) -> Hearing { Hearing(@jury(), @cupful) }
+
+pub fn Trial.next(self) -> Trial? { Trial.all.get(Int(self) + 1) }
