@@ -68,7 +68,7 @@ fn is_worth_waiting(spot: Int, jury: [Shade], cups: [Int], cupful: Int) -> Bool 
 // How long until a breath would finish a cup, or at least be mostly caught.
 fn wait_for_cup(drop: Int, clock: Int, jury: [Shade], cups: [Int], cupful: Int) -> Int {
   for wait in 0..patience by breath {
-    after = after_breath(drop, clock + wait, jury, cups, cupful)
+    after = after_breath(drop, clock + wait, jury, copy cups, cupful)
     wins_vote = after.count(drops => drops == cupful) > cups.count(drops => drops == cupful)
     if wins_vote or after.sum() - cups.sum() > breath / 2 { return wait }
   }

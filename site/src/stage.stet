@@ -1,0 +1,40 @@
+// The canvas.
+import browser
+import ./paint/layout { height, width }
+import ./paint/scene { Scenery }
+
+var sharpness = sharpness_needed()
+
+// This goes up in halves, since all the scenery is painted again whenever it changes.
+fn sharpness_needed() -> F64 {
+  pixels = F64(Window.size().0) * window.device_pixel_ratio
+  ((pixels / width * 2.0).ceil() / 2.0).clamp(1.0, 2.0)
+}
+
+task follow_window {
+  loop {
+    await Window.wait_for(["resize"])
+    @sharpness = sharpness_needed()
+  }
+}
+
+fn animate(canvas: HTMLCanvasElement) {
+  pen = canvas.get_context("2d") else return
+  scenery = Scenery(@sharpness)
+  loop {
+    pen.set_transform(@sharpness, 0, 0, @sharpness, 0, 0)
+    scenery.draw(pen)
+    _ = await Window.next_frame()
+  }
+}
+
+pub view Stage() {
+  <canvas
+    key={(@sharpness * 2.0).to_int_clamped()}
+    width={(width * @sharpness).to_int_clamped()}
+    height={(height * @sharpness).to_int_clamped()}
+    role="img"
+    aria-label="A street in Athens at night, painted on peeling boards"
+    on.mount={await animate(element)}
+  ></canvas>
+}
