@@ -1,5 +1,18 @@
+import ./button { TheButton }
 import ./stage { Stage }
+import ./tally { Tally }
 
 view Page() {
-  <main><Stage/></main>
+  <main
+    class="dark"
+    on.keydown={button.on_key_down(event)}
+    on.keyup={button.on_key_up(event)}
+    on.mount={button.listen_for_release()}
+  >
+    <div class="stage"><Stage/></div>
+    <footer>
+      <Tally/>
+      <TheButton/>
+    </footer>
+  </main>
 }

@@ -1,5 +1,7 @@
 // The canvas.
 import browser
+import ./button
+import ./court
 import ./paint/layout { height, width }
 import ./paint/scene { Scenery }
 
@@ -35,6 +37,9 @@ pub view Stage() {
     height={(height * @sharpness).to_int_clamped()}
     role="img"
     aria-label="A street in Athens at night, painted on peeling boards"
+    on.pointerdown={button.on_pointer_down(event)}
+    on.click={if court.phase == :charge { court.proceed() }}
+    on.contextmenu.prevent={}
     on.mount={await animate(element)}
   ></canvas>
 }

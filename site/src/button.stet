@@ -1,0 +1,57 @@
+// The one button, which is also the space bar, Enter, and the picture itself.
+import browser
+import ./court
+
+pub fn on_pointer_down(event: PointerEvent) {
+  if event.button == 0 { court.hold(:pointer(event.id)) }
+}
+
+pub fn on_key_down(event: KeyEvent) {
+  if not is_button_key(event) { return }
+  event.prevent_default()
+
+  // A key that's still down from the speech mustn't sweep the verdict away.
+  if event.repeat { return }
+  if court.can_speak { court.hold(:key(event.key)) } else { court.proceed() }
+}
+
+pub fn on_key_up(event: KeyEvent) { court.release(:key(event.key)) }
+
+fn is_button_key(event: KeyEvent) -> Bool {
+  event.key is " " | "Enter" and not (event.ctrl or event.alt or event.meta)
+}
+
+// A hold can end anywhere on the page, or never be heard to end if the person has gone elsewhere.
+pub fn listen_for_release() {
+  window.on_pointerup(event => court.release(:pointer(event.pointer_id)))
+  window.on_pointercancel(event => court.release(:pointer(event.pointer_id)))
+  window.on_blur(_ => court.release_all())
+  document.on_visibilitychange(_ => court.release_all())
+}
+
+live next_step = if court.phase == :charge {
+  "Call the jury"
+} else if court.upcoming == court.trial {
+  "Plead again"
+} else if court.trial.next() is none {
+  "Begin another night"
+} else {
+  "Next charge"
+}
+
+// These are two elements, so that letting go of a long speech can't click the one that follows it.
+pub view TheButton() {
+  if court.phase is :charge | :verdict {
+    <button id="button" on.click={court.proceed()}>{@next_step}</button>
+  } else {
+    <button
+      id="button"
+      aria-pressed={court.is_held}
+      aria-disabled={not court.can_speak}
+      on.pointerdown={on_pointer_down(event)}
+      on.contextmenu.prevent={}
+    >
+      "Hold to speak"
+    </button>
+  }
+}
