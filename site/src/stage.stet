@@ -24,9 +24,9 @@ fn animate(canvas: HTMLCanvasElement) {
   pen = canvas.get_context("2d") else return
   scenery = Scenery(@sharpness)
   loop {
+    now = await Window.next_frame()
     pen.set_transform(@sharpness, 0, 0, @sharpness, 0, 0)
-    scenery.draw(pen)
-    _ = await Window.next_frame()
+    scenery.draw(pen, court.sitting, now / 1000.0)
   }
 }
 

@@ -1,22 +1,34 @@
 // Puts the picture together, from the back to the front.
 import browser
+import ../sitting { Sitting }
 import ./brush { Area, Sheet, paint_sheet }
 import ./layout { height, width }
+import ./rostrum
+import ./stream
 import ./street
 import ./wear
 
 // All that's painted once and kept.
-pub type Scenery { street: Sheet, wear: Sheet }
+pub type Scenery { street: Sheet, rostrum: Sheet, wear: Sheet }
 
 pub fn Scenery.new(sharpness: F64) -> Scenery {
   whole = Area { x: 0.0, y: 0.0, width, height }
   Scenery {
     street: paint_sheet(whole, sharpness, street.paint),
+    rostrum: paint_sheet(rostrum.area, sharpness, rostrum.paint),
     wear: paint_sheet(whole, sharpness, wear.paint),
   }
 }
 
-pub fn Scenery.draw(self, pen: CanvasRenderingContext2D) {
+// `seconds` only drives what doesn't matter to the game, such as ripples.
+pub fn Scenery.draw(self, pen: CanvasRenderingContext2D, sitting: Sitting, seconds: F64) {
+  hearing = sitting.hearing
   @street.draw(pen)
+  stream.draw_puddles(pen, hearing)
+  @rostrum.draw(pen)
+  rostrum.draw_water(pen, hearing.water(), seconds)
+  rostrum.draw_gesture(pen, hearing.poured_at.last() == hearing.clock, seconds)
+  if sitting.phase != :charge { stream.draw_aim(pen, hearing) }
+  stream.draw(pen, hearing)
   @wear.draw(pen)
 }
