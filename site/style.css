@@ -82,3 +82,10 @@ footer {
   color: var(--soot);
   translate: 0 3px;
 }
+
+/* Only the last two lines of the speech show here. */
+.caption { display: flex; flex: 1; flex-direction: column; justify-content: end; line-height: 1.4 }
+.caption:has(.transcript) { max-height: 2.8em; overflow: hidden }
+.caption p { margin: 0 }
+.transcript { color: var(--faded); font-style: italic }
+.transcript mark { padding: 0; background: none; color: var(--water) }

@@ -1,6 +1,7 @@
 import ./button { TheButton }
 import ./stage { Stage }
 import ./tally { Tally }
+import ./transcript { Caption }
 
 view Page() {
   <main
@@ -12,6 +13,7 @@ view Page() {
     <div class="stage"><Stage/></div>
     <footer>
       <Tally/>
+      <Caption/>
       <TheButton/>
     </footer>
   </main>

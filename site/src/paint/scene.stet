@@ -1,12 +1,14 @@
 // Puts the picture together, from the back to the front.
 import browser
 import ../sitting { Sitting }
+import ../speeches { spoken }
 import ./brush { Area, Sheet, paint_sheet }
 import ./layout { height, width }
 import ./rostrum
 import ./stream
 import ./street
 import ./wear
+import ./words
 
 // All that's painted once and kept.
 pub type Scenery { street: Sheet, rostrum: Sheet, wear: Sheet }
@@ -30,5 +32,7 @@ pub fn Scenery.draw(self, pen: CanvasRenderingContext2D, sitting: Sitting, secon
   rostrum.draw_gesture(pen, hearing.poured_at.last() == hearing.clock, seconds)
   if sitting.phase != :charge { stream.draw_aim(pen, hearing) }
   stream.draw(pen, hearing)
+  for word in spoken(sitting.trial, hearing) { words.draw(pen, word, hearing) }
+
   @wear.draw(pen)
 }
