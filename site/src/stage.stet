@@ -37,8 +37,9 @@ pub view Stage() {
     height={(height * @sharpness).to_int_clamped()}
     role="img"
     aria-label="A street in Athens at night, painted on peeling boards"
-    on.pointerdown={button.on_pointer_down(event)}
-    on.click={if court.phase == :charge { court.proceed() }}
+    on.pointerdown={
+      if court.phase == :charge { court.proceed() } else { button.on_pointer_down(event) }
+    }
     on.contextmenu.prevent={}
     on.mount={await animate(element)}
   ></canvas>

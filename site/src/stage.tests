@@ -1,5 +1,5 @@
 import test_tabs { BrowserTab, TestColor, css, wait }
-import ./playing { call_jury, open_court }
+import ./playing { call_jury, figures, open_court }
 
 with test_tabs
 
@@ -36,4 +36,20 @@ test "half of the speech leaves half of the jar, and wets only the far half of t
 
   // The cross that marks the aim is 466 from the spout.
   expect is_wet(tab, 544, 388)
+}
+
+test "each sign shows its juror's vote" {
+  tab = open_court()
+  call_jury(tab)
+  tab.key_down("space")
+  wait(8s)
+  tab.key_up("space")
+  wait(3s)
+  expect figures(tab) == ["1", "3", "3", "12.0s"]
+
+  // The baker's tag is black, the potter's is gold, and under the weaver's sign there's only sky.
+  (baker, potter, weaver) = (color(tab, 122, 160), color(tab, 326, 160), color(tab, 530, 160))
+  expect baker.r < 50 and baker.b < 50
+  expect potter.r > 190 and potter.b < 90
+  expect weaver.r < 50 and weaver.b > 50
 }

@@ -2,7 +2,9 @@
 import browser
 import ../sitting { Sitting }
 import ../speeches { spoken }
+import ../trades { Trade }
 import ./brush { Area, Sheet, paint_sheet }
+import ./jurors { Juror }
 import ./layout { height, width }
 import ./rostrum
 import ./stream
@@ -11,13 +13,14 @@ import ./wear
 import ./words
 
 // All that's painted once and kept.
-pub type Scenery { street: Sheet, rostrum: Sheet, wear: Sheet }
+pub type Scenery { street: Sheet, rostrum: Sheet, jurors: List<Juror>, wear: Sheet }
 
 pub fn Scenery.new(sharpness: F64) -> Scenery {
   whole = Area { x: 0.0, y: 0.0, width, height }
   Scenery {
     street: paint_sheet(whole, sharpness, street.paint),
     rostrum: paint_sheet(rostrum.area, sharpness, rostrum.paint),
+    jurors: Trade.all.map(trade => Juror(trade, sharpness)),
     wear: paint_sheet(whole, sharpness, wear.paint),
   }
 }
@@ -30,6 +33,10 @@ pub fn Scenery.draw(self, pen: CanvasRenderingContext2D, sitting: Sitting, secon
   @rostrum.draw(pen)
   rostrum.draw_water(pen, hearing.water(), seconds)
   rostrum.draw_gesture(pen, hearing.poured_at.last() == hearing.clock, seconds)
+  for seat, shade in hearing.jury {
+    @jurors[Int(shade.trade)].draw_sign(pen, sitting, seat, seconds)
+  }
+
   if sitting.phase != :charge { stream.draw_aim(pen, hearing) }
   stream.draw(pen, hearing)
   for word in spoken(sitting.trial, hearing) { words.draw(pen, word, hearing) }

@@ -2,6 +2,7 @@
 import ./brush { Area, Brush, block, disc, dot, faded, placed }
 import ./colors
 import ./layout { height, width }
+import ./signs
 import ./strokes { Point }
 import ./wear
 
@@ -15,6 +16,7 @@ pub fn paint(edit brush: Brush) {
   paint_houses(edit brush)
   paint_pavement(edit brush)
   wear.peel_backdrop(edit brush)
+  signs.paint_beam(edit brush)
 }
 
 fn paint_sky(edit brush: Brush) {
