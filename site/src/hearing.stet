@@ -41,6 +41,8 @@ pub fn Hearing.new(jury: [Shade], cupful: Cupful) -> Hearing {
 
 pub fn Hearing.water(self) -> Water { jarful - @poured_at.size }
 
+pub fn Hearing.is_pouring(self) -> Bool { @poured_at.last() == @clock }
+
 pub fn Hearing.votes(self) -> Int { @cups.count(drops => drops == @cupful) }
 
 pub fn majority_of(jurors: Int) -> Int { jurors / 2 + 1 }

@@ -16,7 +16,7 @@ pub data Shade {
   nearest: Distance,
   farthest: Distance,
   lap: Ticks,
-  // The cup is held up for `raised` ticks, and then hangs upside down for `lowered`.
+  // The cup is held up for `raised` ticks, and then kept down and covered for `lowered`.
   raised: Ticks,
   lowered: Ticks,
   // How far into both of those rounds the shade is when the hearing opens.

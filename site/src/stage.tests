@@ -1,5 +1,6 @@
 import test_tabs { BrowserTab, TestColor, css, wait }
 import ./playing { call_jury, figures, open_court }
+import ./trials { Trial }
 
 with test_tabs
 
@@ -52,4 +53,20 @@ test "each sign shows its juror's vote" {
   expect baker.r < 50 and baker.b < 50
   expect potter.r > 190 and potter.b < 90
   expect weaver.r < 50 and weaver.b > 50
+}
+
+test "a shade stands where the rules put it, with a gold cup that shows its water" {
+  tab = open_court()
+  call_jury(tab)
+  tab.key_down("space")
+  wait(6s)
+
+  var hearing = Trial.figs.open()
+  for _ in 0..360 { hearing.tick(true) }
+  potter = hearing.jury[1]
+  expect potter.is_cup_raised(360) and hearing.cups[1] == 61
+
+  x = 1010 - potter.distance(360)
+  stem = color(tab, x, 388 + 25)
+  expect is_wet(tab, x, 388 + 16) and stem.r > 190 and stem.b < 90
 }

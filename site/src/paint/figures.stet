@@ -13,11 +13,11 @@ type Hair = bun | kerchief | cap | sun_hat | wreath | bald
 
 type Costume { hair: Hair, robe: Text, girth: F64 }
 
-type Pots { skin: Text, hair: Text, robe: Text, trim: Text, ink: Text }
+pub data Pots { skin: Text, hair: Text, robe: Text, trim: Text, ink: Text }
 
 const area = Area { x: -60.0, y: -212.0, width: 110.0, height: 218.0 }
 
-const pallor = Pots {
+pub const pallor = Pots {
   skin: "#e9ebf2",
   hair: "#a9b0cf",
   robe: "#cdd3e8",
@@ -61,6 +61,18 @@ pub fn Figure.new(trade: Trade, sharpness: F64) -> Figure {
       glaze(brush.pen, "#7a6348f0")
     }),
   }
+}
+
+// As `life` goes from 0 to 1, a shade's old colors soak up from the hem.
+pub fn Figure.draw(self, pen: CanvasRenderingContext2D, life: F64) {
+  @dead.draw(pen)
+  if life == 0.0 { return }
+  pen.save()
+  pen.begin_path()
+  pen.rect(area.x, area.y * life, area.width, area.height)
+  pen.clip()
+  @living.draw(pen)
+  pen.restore()
 }
 
 fn paint(edit brush: Brush, trade: Trade, pots: Pots) {

@@ -32,14 +32,24 @@ pub fn Scenery.draw(self, pen: CanvasRenderingContext2D, sitting: Sitting, secon
   stream.draw_puddles(pen, hearing)
   @rostrum.draw(pen)
   rostrum.draw_water(pen, hearing.water(), seconds)
-  rostrum.draw_gesture(pen, hearing.poured_at.last() == hearing.clock, seconds)
-  for seat, shade in hearing.jury {
-    @jurors[Int(shade.trade)].draw_sign(pen, sitting, seat, seconds)
-  }
-
+  rostrum.draw_gesture(pen, hearing.is_pouring(), seconds)
+  if sitting.phase == :pleading { jurors.draw_last_chance(pen, hearing) }
+  @draw_jury(pen, sitting, seconds)
   if sitting.phase != :charge { stream.draw_aim(pen, hearing) }
   stream.draw(pen, hearing)
   for word in spoken(sitting.trial, hearing) { words.draw(pen, word, hearing) }
+  for seat in 0..hearing.jury.size { jurors.draw_remark(pen, sitting, seat) }
 
   @wear.draw(pen)
+}
+
+fn Scenery.draw_jury(self, pen: CanvasRenderingContext2D, sitting: Sitting, seconds: F64) {
+  for seat, shade in sitting.hearing.jury {
+    @jurors[Int(shade.trade)].draw_sign(pen, sitting, seat, seconds)
+  }
+
+  // The farthest shade is the most urgent, so it goes on top.
+  for seat, shade in reverse sitting.hearing.jury {
+    @jurors[Int(shade.trade)].draw_shade(pen, sitting, seat, seconds)
+  }
 }
