@@ -33,7 +33,11 @@ main {
   outline: none;
 }
 
-.stage { position: relative }
+header { display: flex; align-items: center; gap: 0.5rem 1rem; min-height: 3.5rem; padding: 0 1rem }
+h1 { margin: 0 auto 0 0; color: var(--ochre); font-size: 1.9rem }
+.lettering { display: block; max-width: 100%; height: 1em; fill: currentColor }
+
+.stage { position: relative; container-type: inline-size }
 
 canvas {
   display: block;
@@ -88,4 +92,43 @@ footer {
 .caption:has(.transcript) { max-height: 2.8em; overflow: hidden }
 .caption p { margin: 0 }
 .transcript { color: var(--faded); font-style: italic }
-.transcript mark { padding: 0; background: none; color: var(--water) }
+.prompt { color: var(--faded); text-align: right }
+mark { padding: 0; background: none; color: var(--water) }
+
+/* A board stands in the street, under the signs, and is scaled with the picture. */
+.board {
+  --faded: #6b573f;
+  --water: #075a70;
+  position: absolute;
+  top: 62%;
+  left: 15%;
+  display: grid;
+  gap: 0.6em;
+  width: 60%;
+  padding: 1.4em 2.4em;
+  border: 2px solid var(--soot);
+  background: url(/flakes.svg) 0 0 / 100% 100%, var(--grain), #e9dab4;
+  box-shadow: inset 0 0 3em #8a5a2a55, 0 0.5em 1.5em #000a;
+  outline: 0.16em solid #a3322ab0;
+  outline-offset: -0.75em;
+  color: var(--soot);
+  font-size: 1.4cqw;
+  line-height: 1.35;
+  text-align: center;
+  translate: 0 -50%;
+  rotate: -0.6deg;
+}
+
+.board > * { margin: 0 }
+.board h2 { color: var(--madder); font-size: 2.9em }
+.board h2.won, .board b { color: var(--water) }
+.board .lettering { margin-inline: auto; stroke: currentColor }
+.board .lead { font-size: 1.2em; font-weight: bold; text-wrap: balance }
+.board .transcript { font-size: 0.92em }
+.board mark { background: #55d6e055 }
+.small-print { color: var(--faded); font-size: 0.8em; letter-spacing: 0.1em; text-transform: uppercase }
+
+@media (prefers-reduced-motion: no-preference) {
+  .board { transition: opacity 0.4s, scale 0.4s }
+  @starting-style { .board { opacity: 0; scale: 0.96 } }
+}

@@ -1,4 +1,7 @@
+import ./boards { ChargeBoard, VerdictBoard }
 import ./button { TheButton }
+import ./court
+import ./lettering { Lettering }
 import ./stage { Stage }
 import ./tally { Tally }
 import ./transcript { Caption }
@@ -10,7 +13,14 @@ view Page() {
     on.keyup={button.on_key_up(event)}
     on.mount={button.listen_for_release()}
   >
-    <div class="stage"><Stage/></div>
+    <header><h1><Lettering text="Water for the Jury"/></h1></header>
+    <div class="stage">
+      <Stage/>
+      <div aria-live="polite">
+        if court.phase == :charge { <ChargeBoard/> }
+        if court.phase == :verdict { <VerdictBoard/> }
+      </div>
+    </div>
     <footer>
       <Tally/>
       <Caption/>

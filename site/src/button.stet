@@ -31,7 +31,7 @@ pub fn listen_for_release() {
 
 live next_step = if court.phase == :charge {
   "Call the jury"
-} else if court.upcoming == court.trial {
+} else if not court.is_acquitted {
   "Plead again"
 } else if court.trial.next() is none {
   "Begin another night"

@@ -18,13 +18,7 @@ pub live trial = @sitting.trial
 pub live phase = @sitting.phase
 pub live can_speak = @sitting.speaker == :player and @phase is :summons | :pleading
 pub live is_held = @can_speak and @grips.size > 0
-
-// The trial that follows the verdict, which is the same one again if it was lost.
-pub live upcoming = if @sitting.hearing.has_majority() {
-  @trial.next() else Trial.figs
-} else {
-  @trial
-}
+pub live is_acquitted = @sitting.hearing.has_majority()
 
 pub fn open(chosen: Trial) {
   @sitting = Sitting(chosen)
@@ -33,8 +27,15 @@ pub fn open(chosen: Trial) {
 
 // What the button does between speeches.
 pub fn proceed() {
-  if @phase == :charge { @sitting.summon() }
-  if @phase == :verdict { open(@upcoming) }
+  match @phase {
+    :charge => @sitting.summon()
+    :verdict if @is_acquitted => open(@trial.next() else Trial.figs)
+    :verdict => {
+      open(@trial)
+      @sitting.summon()
+    }
+    else => {}
+  }
 }
 
 pub fn hold(grip: Grip) {

@@ -1,5 +1,6 @@
 // Steps that the page tests share.
 import test_tabs { BrowserTab, css, open_tab, wait }
+import ./speechwriter { winning_timing }
 
 // With ten frames a second, each frame is six ticks.
 pub fn open_court() -> BrowserTab {
@@ -17,3 +18,20 @@ pub fn water(tab: BrowserTab) -> Text { tab.texts(css(".water"))[0] }
 
 // The votes, the votes needed, the jurors in reach and the water.
 pub fn figures(tab: BrowserTab) -> List<Text> { tab.texts(css(".tally dd")) }
+
+// Plays the speechwriter's timing by hand. It's in quarters of a second, so that's one frame each.
+pub fn win_first_trial(tab: BrowserTab) {
+  tab.set_frame_rate(4)
+  wait(1s)
+  call_jury(tab)
+  var clock = 0
+  for hold in winning_timing(:figs).holds {
+    wait(1s * (hold.from - clock) / 60)
+    tab.key_down("space")
+    wait(1s * (hold.to - hold.from) / 60)
+    tab.key_up("space")
+    clock = hold.to
+  }
+
+  wait(4s)
+}

@@ -16,12 +16,15 @@ pub view Transcript() {
   </p>
 }
 
-// What's under the picture: advice at first, and then the last lines that you spoke.
+// What's under the picture: the last lines that you spoke, or else what to do next.
 pub view Caption() {
   <div class="caption">
-    if @words.is_empty() {
+    if court.phase is :charge | :verdict {
+      <p class="prompt">"Press Space, or the red button."</p>
+    } else if @words.is_empty() {
       <p>
-        "Hold Space, the button or the picture. The water takes a moment to reach the ×, so speak just before a raised cup gets there."
+        "Hold Space, the button or the picture. Water takes a second to reach the ×, "
+        "so speak just before a gold cup gets there. A trembling cup is about to be lowered."
       </p>
     } else {
       <Transcript/>

@@ -25,6 +25,30 @@ pub fn Trial.charge(self) -> Str {
   }
 }
 
+pub fn Trial.pardon(self) -> Str {
+  match self {
+    :figs => "The court finds that the figs fell. Someone slips you a twelfth."
+    :rooster => "You go free, and the rooster is called for jury service."
+    :stump => "The stool is declared holy. You may keep it, but you may not sit."
+    :noses => "The court rules that statues are meant to look like that."
+    :snoring => "The chorus admits that it was asleep as well."
+    :moon => "The moon lets it go, and walks you home."
+    :living => "They give you leave to go on. In the morning, you repaint their signs."
+  }
+}
+
+pub fn Trial.sentence(self) -> Str {
+  match self {
+    :figs => "You are to stand in the orchard as a scarecrow until harvest."
+    :rooster => "You are to put every feather back where you found it."
+    :stump => "You are to sit in the field and be the stump."
+    :noses => "The court will take yours, as a first payment."
+    :snoring => "You are to see the other two hundred plays."
+    :moon => "You are banished to wherever it is cloudy."
+    :living => "Nobody can place you. They start on a sign, and leave the trade blank."
+  }
+}
+
 pub fn Trial.jury(self) -> List<Shade> {
   match self {
     :figs => juries.figs

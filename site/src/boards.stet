@@ -1,0 +1,51 @@
+// The boards that are put up before and after a speech.
+import ./court
+import ./hearing { majority_of }
+import ./jar { jarful }
+import ./lettering { Lettering }
+import ./transcript { Transcript }
+
+pub view ChargeBoard() {
+  live jurors = court.trial.jury().size
+
+  <section class="board">
+    <p class="small-print">"Trial {court.trial.numeral} · Athens, after dark"</p>
+    <h2><Lettering text={court.trial.title}/></h2>
+    <p class="lead">{court.trial.charge()}</p>
+    <p>
+      "The jurors are all dead. " <b>"Hold to speak,"</b>
+      " and any shade who catches a cupful will remember your face. "
+      <b>"Let go to wait,"</b>
+      " for silence costs nothing. The stream only ever falls shorter, "
+      "and whoever you pass over is lost for good."
+    </p>
+    <p class="small-print">"You need {majority_of(@jurors)} votes of {@jurors}"</p>
+  </section>
+}
+
+pub view VerdictBoard() {
+  live is_won = court.sitting.hearing.has_majority()
+  live ayes = court.sitting.hearing.votes()
+  live nays = court.sitting.hearing.jury.size - @ayes
+  live caught = court.sitting.hearing.cups.sum()
+  live spilled = court.sitting.hearing.spilled
+
+  <section class="board">
+    <p class="small-print">"{@ayes} for you, {@nays} against"</p>
+    <h2 class.won={@is_won}>
+      <Lettering
+        text={
+          if @nays == 0 { "Remembered by all" } else if @is_won { "Acquitted" } else { "Guilty" }
+        }
+      />
+    </h2>
+    <p class="lead">
+      if @is_won { {court.trial.pardon()} } else { {court.trial.sentence()} }
+    </p>
+    <Transcript/>
+    <p class="small-print">
+      "Of {jarful.with_commas()} drops, " <mark>"{@caught.with_commas()} in cups"</mark>
+      " and {@spilled.with_commas()} on the floor"
+    </p>
+  </section>
+}

@@ -1,0 +1,47 @@
+import test_tabs { css, wait }
+import ./playing { call_jury, figures, open_court, win_first_trial }
+
+with test_tabs
+
+test "talking without a pause loses, and a key that's still down leaves the verdict up" {
+  set_time_limit(120s)
+  tab = open_court()
+  expect tab.texts(css("h2")) == ["The Sacred Figs"] and tab.is_visible("You need 3 votes of 5")
+  call_jury(tab)
+  tab.key_down("space")
+  wait(24s)
+  tab.key_repeat("space")
+  tab.key_up("space")
+  expect tab.texts(css("h2")) == ["Guilty"] and tab.is_visible("2 for you, 3 against")
+  expect tab.has_text(css(".lead"), "scarecrow")
+
+  // The baker caught 44, the potter and the weaver 80 each, and the smith 28.
+  expect tab.is_visible("Of 1,200 drops, 232 in cups and 968 on the floor")
+  heard = tab.texts(css(".board .transcript mark")).join(" ")
+  expect heard.starts_with("it was small I do not deny the figs.") and heard.ends_with("I ran")
+
+  tab.click("Plead again")
+  wait(3s)
+  expect tab.is_visible("Hold to speak") and figures(tab) == ["0", "3", "5", "20.0s"]
+}
+
+test "letting go of the mouse after the verdict doesn't dismiss it" {
+  set_time_limit(120s)
+  tab = open_court()
+  call_jury(tab)
+  tab.hover("Hold to speak")
+  tab.pointer_down()
+  wait(24s)
+  tab.pointer_up()
+  expect tab.texts(css("h2")) == ["Guilty"]
+}
+
+test "the winning timing wins when it's played on the space bar, and leads to the next charge" {
+  set_time_limit(120s)
+  tab = open_court()
+  win_first_trial(tab)
+  expect tab.texts(css("h2")) == ["Remembered by all"] and tab.is_visible("5 for you, 0 against")
+  expect tab.has_text(css(".lead"), "twelfth")
+  tab.click("Next charge")
+  expect tab.texts(css("h2")) == ["The Plucked Man"]
+}
