@@ -37,6 +37,25 @@ header { display: flex; align-items: center; gap: 0.5rem 1rem; min-height: 3.5re
 h1 { margin: 0 auto 0 0; color: var(--ochre); font-size: 1.9rem }
 .lettering { display: block; max-width: 100%; height: 1em; fill: currentColor }
 
+.docket, nav { display: flex; align-items: center; gap: 0.3rem }
+nav { margin-inline-end: 0.6rem }
+
+.trial {
+  position: relative;
+  width: 2.4rem;
+  padding: 0;
+  border: 1px solid #0c0708;
+  background: var(--grain), #4b3628;
+  color: var(--chalk);
+  font-weight: bold;
+  rotate: -2deg;
+}
+
+.trial:nth-child(even) { rotate: 1.5deg }
+.trial.acquitted, .trial.unanimous { background: var(--grain), var(--ochre); color: var(--soot) }
+.trial.unanimous::after { content: "★"; position: absolute; top: -0.1rem; right: 0; color: var(--madder); font-size: 0.8rem }
+.trial[aria-current="true"] { box-shadow: 0 0 0 2px var(--chalk) }
+
 .stage { position: relative; container-type: inline-size }
 
 canvas {

@@ -1,6 +1,7 @@
 import ./boards { ChargeBoard, VerdictBoard }
 import ./button { TheButton }
 import ./court
+import ./docket { Docket }
 import ./lettering { Lettering }
 import ./stage { Stage }
 import ./tally { Tally }
@@ -8,12 +9,14 @@ import ./transcript { Caption }
 
 view Page() {
   <main
+    id="court"
     class="dark"
+    tabindex="-1"
     on.keydown={button.on_key_down(event)}
     on.keyup={button.on_key_up(event)}
     on.mount={button.listen_for_release()}
   >
-    <header><h1><Lettering text="Water for the Jury"/></h1></header>
+    <header><h1><Lettering text="Water for the Jury"/></h1><Docket/></header>
     <div class="stage">
       <Stage/>
       <div aria-live="polite">

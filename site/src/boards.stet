@@ -24,23 +24,17 @@ pub view ChargeBoard() {
 }
 
 pub view VerdictBoard() {
-  live is_won = court.sitting.hearing.has_majority()
+  live speaker = if court.is_watching { "Lysias" } else { "you" }
   live ayes = court.sitting.hearing.votes()
   live nays = court.sitting.hearing.jury.size - @ayes
   live caught = court.sitting.hearing.cups.sum()
   live spilled = court.sitting.hearing.spilled
 
   <section class="board">
-    <p class="small-print">"{@ayes} for you, {@nays} against"</p>
-    <h2 class.won={@is_won}>
-      <Lettering
-        text={
-          if @nays == 0 { "Remembered by all" } else if @is_won { "Acquitted" } else { "Guilty" }
-        }
-      />
-    </h2>
+    <p class="small-print">"{@ayes} for {@speaker}, {@nays} against"</p>
+    <h2 class.won={court.is_acquitted}><Lettering text={verdict(court.is_acquitted, @nays)}/></h2>
     <p class="lead">
-      if @is_won { {court.trial.pardon()} } else { {court.trial.sentence()} }
+      if court.is_acquitted { {court.trial.pardon()} } else { {court.trial.sentence()} }
     </p>
     <Transcript/>
     <p class="small-print">
@@ -48,4 +42,10 @@ pub view VerdictBoard() {
       " and {@spilled.with_commas()} on the floor"
     </p>
   </section>
+}
+
+table verdict(is_acquitted: Bool, nays: Int) -> Str {
+  false | _ => "Guilty"
+  true  | 0 => "Remembered by all"
+  true  | _ => "Acquitted"
 }

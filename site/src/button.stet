@@ -29,20 +29,10 @@ pub fn listen_for_release() {
   document.on_visibilitychange(_ => court.release_all())
 }
 
-live next_step = if court.phase == :charge {
-  "Call the jury"
-} else if not court.is_acquitted {
-  "Plead again"
-} else if court.trial.next() is none {
-  "Begin another night"
-} else {
-  "Next charge"
-}
-
 // These are two elements, so that letting go of a long speech can't click the one that follows it.
 pub view TheButton() {
-  if court.phase is :charge | :verdict {
-    <button id="button" on.click={court.proceed()}>{@next_step}</button>
+  if court.step is some(step) {
+    <button id="button" on.click={court.proceed()}>{step.label}</button>
   } else {
     <button
       id="button"

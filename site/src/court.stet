@@ -1,6 +1,8 @@
 // The page's state: which trial is being heard, and whether the button is held.
+import storage
 import ./jar { ticks_per_second }
-import ./sitting { Sitting }
+import ./record { Record }
+import ./sitting { Sitting, Speaker }
 import ./trials { Trial }
 
 const tick_ms = 1000.0 / F64(ticks_per_second)
@@ -11,31 +13,54 @@ const longest_frame_ms = 260.0
 // One of the things that can hold the button. The spout is open until the last of them lets go.
 pub type Grip = key(Text) | pointer(Int)
 
-pub var sitting = Sitting(:figs)
+// What the button does whenever it isn't for speaking.
+pub table Step | label: Str {
+  summon       | "Call the jury"
+  take_over    | "Plead it yourself"
+  retry        | "Plead again"
+  next_trial   | "Next charge"
+  begin_again  | "Another night"
+}
+
+live saved = storage.slot("record", Record {})
+pub live record = @saved.value
+
+pub var sitting = Sitting(@record.first_open() else Trial.figs)
 var grips = Set<Grip>()
 
 pub live trial = @sitting.trial
 pub live phase = @sitting.phase
-pub live can_speak = @sitting.speaker == :player and @phase is :summons | :pleading
+pub live is_watching = @sitting.speaker == :speechwriter
+pub live can_speak = not @is_watching and @phase is :summons | :pleading
 pub live is_held = @can_speak and @grips.size > 0
 pub live is_acquitted = @sitting.hearing.has_majority()
 
-pub fn open(chosen: Trial) {
-  @sitting = Sitting(chosen)
+pub live step: Step? = match @phase {
+  _ if @is_watching => :take_over
+  :charge => :summon
+  :verdict if not @is_acquitted => :retry
+  :verdict if @trial.next() is none => :begin_again
+  :verdict => :next_trial
+  else => none
+}
+
+pub fn proceed() {
+  next = @step else return
+  match next {
+    :summon => @sitting.summon()
+    :take_over | :retry => start_over(:player)
+    :next_trial | :begin_again => open(@trial.next() else Trial.figs)
+  }
+}
+
+pub fn open(chosen: Trial, speaker: Speaker = :player) {
+  @sitting = Sitting(chosen, speaker: speaker)
   release_all()
 }
 
-// What the button does between speeches.
-pub fn proceed() {
-  match @phase {
-    :charge => @sitting.summon()
-    :verdict if @is_acquitted => open(@trial.next() else Trial.figs)
-    :verdict => {
-      open(@trial)
-      @sitting.summon()
-    }
-    else => {}
-  }
+pub fn start_over(speaker: Speaker) {
+  open(@trial, speaker: speaker)
+  @sitting.summon()
 }
 
 pub fn hold(grip: Grip) {
@@ -57,7 +82,16 @@ task keep_time {
     last_frame = now
     while owed_ms >= tick_ms {
       owed_ms -= tick_ms
-      @sitting.tick(@grips.size > 0)
+      tick()
     }
   }
+}
+
+// Each vote is saved as it's won, so a majority counts even if the player leaves before the
+// verdict.
+fn tick() {
+  votes_before = @sitting.hearing.votes()
+  @sitting.tick(@grips.size > 0)
+  (heard, votes) = (@trial, @sitting.hearing.votes())
+  if votes > votes_before and not @is_watching { @saved.change(it => it.add(heard, votes)) }
 }

@@ -21,6 +21,11 @@ pub view Caption() {
   <div class="caption">
     if court.phase is :charge | :verdict {
       <p class="prompt">"Press Space, or the red button."</p>
+    } else if court.is_watching {
+      <p>
+        "Lysias the speechwriter has the cord. See how he waits for a cup to come to him, "
+        "and speaks before it gets there."
+      </p>
     } else if @words.is_empty() {
       <p>
         "Hold Space, the button or the picture. Water takes a second to reach the ×, "

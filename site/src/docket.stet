@@ -1,0 +1,37 @@
+// The controls above the picture. None is needed to play through the night.
+import icons { Icon }
+import ./court
+import ./trials { Trial }
+
+// These buttons keep Space and Enter for themselves, and hand them back once one has been used.
+pub view Docket() {
+  <div
+    class="docket"
+    role="presentation"
+    on.keydown={event.stop_propagation()}
+    on.click={Window.focus("court")}
+  >
+    <nav aria-label="Trials">
+      for trial in Trial.all { <TrialButton trial={trial}/> }
+    </nav>
+    <button class="ghost" on.click={court.start_over(:player)}>
+      <Icon name={icons.rotate_ccw}/>"Start over"
+    </button>
+    <button class="ghost" on.click={court.start_over(:speechwriter)}>
+      <Icon name={icons.scroll_text}/>"Show me"
+    </button>
+  </div>
+}
+
+view TrialButton(trial: Trial) {
+  live standing = court.record.standing(trial)
+
+  <button
+    class="trial {@standing.name}"
+    aria-label="{trial.numeral}, {trial.title}, {@standing.label}"
+    aria-current={trial == court.trial}
+    on.click={court.open(trial)}
+  >
+    {trial.numeral}
+  </button>
+}

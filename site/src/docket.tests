@@ -1,0 +1,63 @@
+import test_tabs { css, wait }
+import ./playing { call_jury, figures, open_court, water, win_first_trial }
+
+with test_tabs
+
+test "a win is kept, and the next visit opens at the next trial" {
+  set_time_limit(120s)
+  tab = open_court()
+  win_first_trial(tab)
+  tab.reload()
+  expect tab.texts(css("h2")) == ["The Plucked Man"]
+  expect tab.is_visible("I, The Sacred Figs, remembered by all")
+  expect tab.is_visible("II, The Plucked Man, not yet won")
+}
+
+test "a record that can't be read is a fresh start" {
+  tab = open_court()
+  tab.store(:local, "record", "[nonsense")
+  tab.reload()
+  expect tab.texts(css("h2")) == ["The Sacred Figs"]
+}
+
+test "after a trial is chosen from the keyboard, the space bar is the one button again" {
+  tab = open_court()
+  tab.press_in("VII, Being Alive, not yet won", "space")
+  expect tab.is_visible("You need 5 votes of 9") and figures(tab) == ["0", "5", "9", "20.0s"]
+  tab.press("space")
+  expect tab.is_visible("Hold to speak")
+}
+
+test "starting over in the middle of a word fills the jar and stops the spout" {
+  tab = open_court()
+  call_jury(tab)
+  tab.key_down("enter")
+  wait(1s)
+  expect water(tab) == "19.0s"
+  tab.click("Start over")
+  wait(3s)
+  expect water(tab) == "20.0s"
+}
+
+test "the speechwriter wins, but it doesn't count" {
+  set_time_limit(120s)
+  tab = open_court()
+  tab.set_frame_rate(4)
+  tab.click("Show me")
+  wait(1m)
+  expect tab.is_visible("5 for Lysias, 0 against")
+  expect tab.is_visible("I, The Sacred Figs, not yet won")
+  tab.click("Plead it yourself")
+  expect tab.is_visible("Hold to speak") and figures(tab) == ["0", "3", "5", "20.0s"]
+  expect tab.texts(css("[aria-current=true]")) == ["I"]
+}
+
+test "the one button interrupts the speechwriter" {
+  tab = open_court()
+  tab.click("Show me")
+  wait(3s)
+  expect water(tab) != "20.0s"
+  tab.press("space")
+  wait(3s)
+  expect water(tab) == "20.0s"
+}
