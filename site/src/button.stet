@@ -1,6 +1,7 @@
 // The one button, which is also the space bar, Enter, and the picture itself.
 import browser
 import ./court
+import ./sound
 
 pub fn on_pointer_down(event: PointerEvent) {
   if event.button == 0 { court.hold(:pointer(event.id)) }
@@ -12,6 +13,7 @@ pub fn on_key_down(event: KeyEvent) {
 
   // A key that's still down from the speech mustn't sweep the verdict away.
   if event.repeat { return }
+  sound.wake()
   if court.can_speak { court.hold(:key(event.key)) } else { court.proceed() }
 }
 

@@ -1,8 +1,10 @@
 // The page's state: which trial is being heard, and whether the button is held.
 import storage
 import ./jar { ticks_per_second }
+import ./notes { notes_for }
 import ./record { Record }
 import ./sitting { Sitting, Speaker }
+import ./sound
 import ./trials { Trial }
 
 const tick_ms = 1000.0 / F64(ticks_per_second)
@@ -92,6 +94,8 @@ task keep_time {
 fn tick() {
   votes_before = @sitting.hearing.votes()
   @sitting.tick(@grips.size > 0)
+  for note in notes_for(@sitting) { sound.play(note) }
+
   (heard, votes) = (@trial, @sitting.hearing.votes())
   if votes > votes_before and not @is_watching { @saved.change(it => it.add(heard, votes)) }
 }

@@ -1,6 +1,7 @@
 // The controls above the picture. None is needed to play through the night.
 import icons { Icon }
 import ./court
+import ./sound
 import ./trials { Trial }
 
 // These buttons keep Space and Enter for themselves, and hand them back once one has been used.
@@ -19,6 +20,13 @@ pub view Docket() {
     </button>
     <button class="ghost" on.click={court.start_over(:speechwriter)}>
       <Icon name={icons.scroll_text}/>"Show me"
+    </button>
+    <button
+      class="ghost icon"
+      aria-label={if sound.is_on { "Mute" } else { "Unmute" }}
+      on.click={sound.toggle()}
+    >
+      <Icon name={if sound.is_on { icons.volume_2 } else { icons.volume_x }}/>
     </button>
   </div>
 }

@@ -61,3 +61,12 @@ test "the one button interrupts the speechwriter" {
   wait(3s)
   expect water(tab) == "20.0s"
 }
+
+test "muting is remembered, and the space bar doesn't undo it" {
+  tab = open_court()
+  tab.click("Mute")
+  tab.press("space")
+  expect tab.is_visible("Hold to speak")
+  tab.reload()
+  expect tab.is_visible("Unmute")
+}
