@@ -151,3 +151,33 @@ mark { padding: 0; background: none; color: var(--water) }
   .board { transition: opacity 0.4s, scale 0.4s }
   @starting-style { .board { opacity: 0; scale: 0.96 } }
 }
+
+/* On an upright phone the board goes under the picture, and the button under the thumb. */
+@media (max-width: 56rem) and (orientation: portrait), (max-width: 35rem) {
+  main { grid-template-rows: auto auto 1fr }
+  header { flex-direction: column; padding: 0.7rem 0.5rem 0.4rem }
+  h1 { margin: 0; font-size: 1.6rem }
+  .docket { flex-wrap: wrap; justify-content: center }
+  nav { margin: 0 }
+  .stage .board { position: static; width: auto; margin: 0.9rem 0.7rem 0; padding-inline: 1.6em; font-size: 0.9rem; translate: none }
+  .board h2 { font-size: 2.1em }
+  footer { flex-direction: column; gap: 0.7rem; padding: 0.9rem 1rem 1.2rem; text-align: center }
+  .caption { flex: none }
+  .prompt { display: none }
+  #button { position: sticky; bottom: 0.6rem; width: 100%; height: 5rem; margin-top: auto }
+}
+
+/* In a short window the bars shrink, to leave the height to the picture. */
+@media (max-height: 38rem) and (min-width: 35.01rem) and (orientation: landscape) {
+  main { width: 100%; font-size: 0.8rem }
+  .stage { width: min(100%, 200dvh - 11.5rem); margin-inline: auto }
+  header { min-height: 2.4rem }
+  h1 { font-size: 1.2rem }
+  .docket button { height: 1.9rem; min-height: 0; font-size: 0.8rem }
+  footer { gap: 1rem; height: 3.3rem; min-height: 0 }
+  .tally { gap: 0.6rem }
+  .tally dt { font-size: 0.6rem }
+  .tally dd { font-size: 1.1rem }
+  .caption { line-height: 1.2 }
+  #button { width: 10rem; height: 2.6rem; font-size: 1rem }
+}
