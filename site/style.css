@@ -138,6 +138,7 @@ mark { padding: 0; background: none; color: var(--water) }
   rotate: -0.6deg;
 }
 
+.board.charge { top: 98%; translate: 0 -100% }
 .board > * { margin: 0 }
 .board h2 { color: var(--madder); font-size: 2.9em }
 .board h2.won, .board b { color: var(--water) }
@@ -150,6 +151,13 @@ mark { padding: 0; background: none; color: var(--water) }
 @media (prefers-reduced-motion: no-preference) {
   .board { transition: opacity 0.4s, scale 0.4s }
   @starting-style { .board { opacity: 0; scale: 0.96 } }
+}
+
+/* In a narrow window the caption gets a row of its own. */
+@media (max-width: 62rem) and (min-height: 38.01rem) and (orientation: landscape) {
+  main { width: min(100%, 200dvh - 25rem) }
+  footer { flex-wrap: wrap; justify-content: space-between; gap: 0.5rem; padding-top: 0.8rem }
+  .caption { flex: 100%; order: 1; min-height: 2.8em }
 }
 
 /* On an upright phone the board goes under the picture, and the button under the thumb. */

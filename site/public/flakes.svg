@@ -9,5 +9,4 @@
   <path d="M757,315 760,317 753,318 755,321 759,322 761,325 759,326 761,329 785,329 783,326 789,325 787,322 780,321 778,318 778,318 776,315Z"/>
   <path d="M154,320 156,324 173,325 176,328 157,329 159,332 169,333 172,337 193,337 190,333 200,333 197,329 191,328 188,325 188,324 185,320Z"/>
   <path d="M13,107 14,108 14,108 15,110 7,110 8,111 8,112 9,113 26,113 25,112 26,111 25,110 23,110 23,108 22,108 21,107Z"/>
-  <path d="M0,110H800M0,220H800" stroke-width="1.6" opacity=".16"/>
 </svg>

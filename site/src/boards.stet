@@ -8,7 +8,7 @@ import ./transcript { Transcript }
 pub view ChargeBoard() {
   live jurors = court.trial.jury().size
 
-  <section class="board">
+  <section class="board charge">
     <p class="small-print">"Trial {court.trial.numeral} · Athens, after dark"</p>
     <h2><Lettering text={court.trial.title}/></h2>
     <p class="lead">{court.trial.charge()}</p>

@@ -5,7 +5,7 @@ import ./strokes { Point, lines_of, ribbon, scatter }
 
 pub const letter_height = 30.0
 
-const letter_gap = 6.5
+const letter_gap = 7.2
 const space_width = 9.0
 
 // `outline` is an SVG path, so the canvas and the page's headings can both use it.

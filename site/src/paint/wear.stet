@@ -30,34 +30,44 @@ pub fn paint(edit brush: Brush) {
 pub fn peel_backdrop(edit brush: Brush) {
   for seam in 0..=planks {
     y = F64(seam) * plank_height
-    for x in [0.0, brush.between(150.0, 480.0), brush.between(740.0, 1100.0), width] {
+    for x in [0.0, brush.between(150.0, 400.0), brush.between(780.0, 1000.0), width] {
+      peel(edit brush, Point(x, y), brush.between(22.0, 85.0))
       for _ in 0..7 {
-        at = brush.somewhere(Area { x: x - 65.0, y: y - 9.0, width: 130.0, height: 18.0 })
-        peel(edit brush, at, brush.between(4.0, 30.0))
+        at = brush.somewhere(Area { x: x - 110.0, y: y - 20.0, width: 220.0, height: 40.0 })
+        peel(edit brush, at, brush.between(2.0, 9.0))
       }
     }
   }
 }
 
-// A flake has split away along the grain, and left a rim of white primer round the bare wood.
+// A flake has split away along the grain, and left a lip of white primer below the bare wood.
 pub fn peel(edit brush: Brush, at: Point, size: F64) {
-  var left = List<Point>(), right = List<Point>()
-  for strip in 0..5 {
-    top = at.y + (F64(strip) - 2.5) * size * 0.16
-    (from, to) = (at.x - size * brush.between(0.2, 1.1), at.x + size * brush.between(0.2, 1.1))
-    left.extend([Point(from, top), Point(from + size * 0.08, top + size * 0.13)])
-    right.extend([Point(to - size * 0.1, top), Point(to, top + size * 0.14)])
-  }
-
-  edge = left + right.reversed()
-  rule(brush.pen, edge, "#cfc6b070", min(size / 6.0, 2.4))
+  edge = flake(edit brush, at, size)
+  fill(brush.pen, edge.map(point => Point(point.x + 0.8, point.y + 1.2)), "#d9cfb490")
   fill(brush.pen, edge, "#54463a")
   brush.pen.save()
   brush.pen.clip()
-  corner = Point(at.x - size * 1.6, at.y - size * 0.4)
-  brush.sweep(corner, size * 3.2, size * 0.8, "{colors.bare_wood}50")
-  rule(brush.pen, edge.map(point => Point(point.x, point.y + 0.8)), "#0c070870", 1.2)
+  corner = Point(at.x - size * 1.6, at.y - size * 0.3)
+  for color in ["{colors.bare_wood}48", "#20140c48"] {
+    brush.sweep(corner, size * 3.2, size * 0.6, color)
+  }
+
   brush.pen.restore()
+}
+
+fn flake(edit brush: Brush, at: Point, size: F64) -> List<Point> {
+  var left = List<Point>(), right = List<Point>()
+  strips = (size / 7.0).to_int_clamped(4, 11)
+  for strip in 0..strips {
+    down = (F64(strip) + 0.5) / F64(strips) - 0.5
+    (top, thickness) = (at.y + down * size * 0.5, size * 0.4 / F64(strips))
+    span = size * (1.0 - down.abs() * 1.6)
+    (from, to) = (at.x - span * brush.between(0.4, 1.2), at.x + span * brush.between(0.4, 1.2))
+    left.extend([Point(from, top), Point(from + span * 0.12, top + thickness)])
+    right.extend([Point(to - span * 0.15, top), Point(to, top + thickness)])
+  }
+
+  left + right.reversed()
 }
 
 fn paint_grain(edit brush: Brush, plank: Area) {
