@@ -53,6 +53,10 @@ pub fn Hearing.has_majority(self) -> Bool {
   @votes() >= majority_of(@jury.size)
 }
 
+pub fn Hearing.is_lost(self) -> Bool {
+  @minds().count(mind => mind != :passed_over) < majority_of(@jury.size)
+}
+
 pub fn Hearing.is_over(self) -> Bool {
   claim result == (@cups.sum() + @spilled == jarful)
 

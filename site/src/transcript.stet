@@ -26,6 +26,8 @@ pub view Caption() {
         "Lysias the speechwriter has the cord. See how he waits for a cup to come to him, "
         "and speaks before it gets there."
       </p>
+    } else if court.sitting.hearing.is_lost() and court.sitting.hearing.water() > 0 {
+      <p>"You have passed over too many to win. Speak on for pride, or start over."</p>
     } else if @words.is_empty() {
       <p>
         "Hold Space, the button or the picture. Water takes a second to reach the ×, "

@@ -14,3 +14,17 @@ test "the speech stops when the water does, and goes on from the same word" with
     expect tab.texts(css(".transcript")) == [said]
   }
 }
+
+test "the caption says when a majority has gone out of reach" with test_tabs {
+  set_time_limit(120s)
+  tab = open_court()
+  tab.click("III, The Olive Stump, not yet won")
+  call_jury(tab)
+  tab.key_down("space")
+
+  // The second of the three is passed when drop 929 comes down, which is after 16.4 seconds.
+  wait(16.3s)
+  expect not tab.has_text(css(".caption"), "too many to win")
+  wait(200ms)
+  expect tab.has_text(css(".caption"), "too many to win")
+}
