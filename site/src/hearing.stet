@@ -1,6 +1,6 @@
 // One trial in progress. This is the whole game, without a picture: call `tick` sixty times a
 // second, and say whether the button is held.
-import ./jar { Water, flight_ticks, jarful, reach_of_drop }
+import ./jar { Water, flight_ticks, jarful, reach, reach_of_drop }
 import ./shade { Shade, cup_radius }
 
 // Where a drop ended. A seat is a juror's place in the jury.
@@ -28,6 +28,18 @@ pub type Hearing {
   claim @spilled == @fates.count(fate => fate == :floor)
   claim every seat in 0..@cups.size { @cups[seat] == @fates.count(fate => fate == :cup(seat)) }
   claim every drops in @cups { 0 <= drops <= @cupful }
+  claim every drop in 0..@fates.size { @poured_at[drop] + flight_ticks <= @clock }
+  // A drop comes down at the reach of the water that it left, whenever and however it was poured.
+  // It's in a cup that was raised there, or on the floor because no cup with room was.
+  claim every drop in 0..@fates.size {
+    every seat in 0..@jury.size {
+      was_under = @jury[seat].is_under(reach(jarful - drop), @poured_at[drop] + flight_ticks)
+      match @fates[drop] {
+        :cup(catcher) => catcher != seat or was_under
+        :floor => not was_under or @cups[seat] == @cupful
+      }
+    }
+  }
   // Drops leave one at a time, and none stays in the air for longer than its flight.
   claim every time in @poured_at { time <= @clock }
   claim every drop in @fates.size..@poured_at.size { @clock < @poured_at[drop] + flight_ticks }
