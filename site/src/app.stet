@@ -15,7 +15,7 @@ view Page() {
     tabindex="-1"
     on.keydown={button.on_key_down(event)}
     on.keyup={button.on_key_up(event)}
-    on.click={sound.wake()}
+    on.pointerup={sound.wake()}
     on.mount={button.listen_for_release()}
   >
     <header><h1><Lettering text="Water for the Jury"/></h1><Docket/></header>

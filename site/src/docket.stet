@@ -10,7 +10,7 @@ pub view Docket() {
     class="docket"
     role="presentation"
     on.keydown={event.stop_propagation()}
-    on.click={Window.focus("court")}
+    on.click={return_to_court()}
   >
     <nav aria-label="Trials">
       for trial in Trial.all { <TrialButton trial={trial}/> }
@@ -29,6 +29,11 @@ pub view Docket() {
       <Icon name={if sound.is_on { icons.volume_2 } else { icons.volume_x }}/>
     </button>
   </div>
+}
+
+fn return_to_court() {
+  Window.focus("court")
+  sound.wake()
 }
 
 view TrialButton(trial: Trial) {
