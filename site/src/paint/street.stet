@@ -47,20 +47,14 @@ fn paint_moon(edit brush: Brush) {
 }
 
 fn paint_acropolis(edit brush: Brush) {
-  brush.wash(
-    "-5,420 ~120,340 300,410 ~700,430 860,372 ~930,320 1000,380 ~1140,420 1285,360 1285,570 -5,570",
-    "#1d3454",
-  )
-  brush.wash(
-    "250,570 ~330,450 392,410 410,356 440,342 716,342 748,362 764,412 ~840,460 930,570",
-    "#283552",
-  )
-  brush.line(
-    "430,362 418,412 | 480,366 486,400 472,440 | 560,364 552,410 | 640,368 650,420 | 722,366 738,420",
-    "#16203a90",
-    5.0,
-  )
-  brush.wash("408,358 416,336 730,336 748,362 408,358", "#44567a")
+  hills = "-5,420 ~120,340 300,410 ~700,430 860,372 ~930,320 1000,380 ~1140,420 1285,360"
+  rock = "250,570 ~330,450 392,410 410,356 440,342 716,342 748,362 764,412 ~840,460 930,570"
+  clefts = "430,362 418,412 | 480,366 486,400 472,440 | 560,364 552,410 | 722,366 738,420"
+  wall = "408,358 416,336 730,336 748,362 408,358"
+  brush.wash("{hills} 1285,570 -5,570", "#1d3454")
+  brush.wash(rock, "#283552")
+  brush.line(clefts, "#16203a90", 5.0)
+  brush.wash(wall, "#44567a")
   placed(brush.pen, Point(600.0, 336.0), () => paint_temple(edit brush))
   placed(brush.pen, Point(462.0, 336.0), scale: 0.42, () => paint_temple(edit brush))
 }
@@ -93,12 +87,11 @@ fn paint_houses(edit brush: Brush) {
 
 fn paint_house(edit brush: Brush, frontage: F64) {
   eaves = -brush.between(58.0, 100.0)
-  brush.shape(
-    block(0.0, eaves, frontage, -eaves),
-    if eaves < -80.0 { "#222a45" } else { "#2a2c44" },
-    ink: shadow,
-  )
-  roof = "-6,{eaves} 8,{eaves - 17.0} {frontage - 8.0},{eaves - 17.0} {frontage + 6.0},{eaves} -6,{eaves}"
+  plaster = if eaves < -80.0 { "#222a45" } else { "#2a2c44" }
+  brush.shape(block(0.0, eaves, frontage, -eaves), plaster, ink: shadow)
+
+  ridge = eaves - 17.0
+  roof = "-6,{eaves} 8,{ridge} {frontage - 8.0},{ridge} {frontage + 6.0},{eaves} -6,{eaves}"
   brush.shape(roof, "#4d2f38", ink: shadow)
   for tile in 1..9 {
     x = frontage * F64(tile) / 9.0
@@ -106,23 +99,16 @@ fn paint_house(edit brush: Brush, frontage: F64) {
   }
 
   brush.wash(block(brush.between(10.0, 24.0), -42.0, 22.0, 42.0), shadow)
-  is_lit = brush.between(0.0, 1.0) < 0.4
-  brush.wash(
-    block(frontage - 24.0, eaves + 14.0, 9.0, 13.0),
-    if is_lit { "#9c7034" } else { shadow },
-  )
+  lamplight = if brush.between(0.0, 1.0) < 0.4 { "#9c7034" } else { shadow }
+  brush.wash(block(frontage - 24.0, eaves + 14.0, 9.0, 13.0), lamplight)
 }
 
 fn paint_pavement(edit brush: Brush) {
   brush.shape(block(-5.0, curb_y, width + 10.0, 90.0), "#6b3626")
   for count in 0..130 {
     at = brush.somewhere(Area { x: -100.0, y: curb_y + 6.0, width: width + 100.0, height: 70.0 })
-    brush.sweep(
-      at,
-      brush.between(60.0, 170.0),
-      10.0,
-      if count % 2 == 0 { "#a85a3026" } else { "#2a141830" },
-    )
+    color = if count % 2 == 0 { "#a85a3026" } else { "#2a141830" }
+    brush.sweep(at, brush.between(60.0, 170.0), 10.0, color)
   }
 
   brush.wash(block(-5.0, 620.0, width + 10.0, 25.0), colors.soot)
