@@ -49,3 +49,5 @@ table verdict(is_acquitted: Bool, nays: Int) -> Str {
   true  | 0 => "Remembered by all"
   true  | _ => "Acquitted"
 }
+
+expect verdict(true, 2) == "Acquitted"

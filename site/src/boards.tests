@@ -1,5 +1,5 @@
 import test_tabs { css, wait }
-import ./playing { call_jury, figures, open_court, win_first_trial }
+import ./playing { call_jury, figures, open_court, win }
 
 with test_tabs
 
@@ -39,9 +39,19 @@ test "letting go of the mouse after the verdict doesn't dismiss it" {
 test "the winning timing wins when it's played on the space bar, and leads to the next charge" {
   set_time_limit(120s)
   tab = open_court()
-  win_first_trial(tab)
+  win(tab, :figs)
   expect tab.texts(css("h2")) == ["Remembered by all"] and tab.is_visible("5 for you, 0 against")
   expect tab.has_text(css(".lead"), "twelfth")
   tab.click("Next charge")
   expect tab.texts(css("h2")) == ["The Plucked Man"]
+}
+
+test "winning the last trial ends the night, and another can begin" {
+  set_time_limit(240s)
+  tab = open_court()
+  tab.click("VII, Being Alive, not yet won")
+  win(tab, :living)
+  expect tab.is_visible("9 for you, 0 against") and tab.has_text(css(".lead"), "repaint")
+  tab.click("Another night")
+  expect tab.texts(css("h2")) == ["The Sacred Figs"]
 }

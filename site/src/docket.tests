@@ -1,12 +1,12 @@
 import test_tabs { css, wait }
-import ./playing { call_jury, figures, open_court, water, win_first_trial }
+import ./playing { call_jury, figures, open_court, water, win }
 
 with test_tabs
 
 test "a win is kept, and the next visit opens at the next trial" {
   set_time_limit(120s)
   tab = open_court()
-  win_first_trial(tab)
+  win(tab, :figs)
   tab.reload()
   expect tab.texts(css("h2")) == ["The Plucked Man"]
   expect tab.is_visible("I, The Sacred Figs, remembered by all")

@@ -1,6 +1,7 @@
 // Steps that the page tests share.
 import test_tabs { BrowserTab, css, open_tab, wait }
 import ./speechwriter { winning_timing }
+import ./trials { Trial }
 
 // With ten frames a second, each frame is six ticks.
 pub fn open_court() -> BrowserTab {
@@ -20,12 +21,12 @@ pub fn water(tab: BrowserTab) -> Text { tab.texts(css(".water"))[0] }
 pub fn figures(tab: BrowserTab) -> List<Text> { tab.texts(css(".tally dd")) }
 
 // Plays the speechwriter's timing by hand. It's in quarters of a second, so that's one frame each.
-pub fn win_first_trial(tab: BrowserTab) {
+pub fn win(tab: BrowserTab, trial: Trial) {
   tab.set_frame_rate(4)
   wait(1s)
   call_jury(tab)
   var clock = 0
-  for hold in winning_timing(:figs).holds {
+  for hold in winning_timing(trial).holds {
     wait(1s * (hold.from - clock) / 60)
     tab.key_down("space")
     wait(1s * (hold.to - hold.from) / 60)
