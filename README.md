@@ -38,7 +38,7 @@ These are only tested.
   shade is passed over. The proofs take those as they're defined.
 - Once every mind is made up, the rest of the jar runs out by itself.
 - Each winning timing wins every vote, has no press or pause under a quarter of a second, and still won
-  in trials with each press up to a tenth of a second early or late. Just holding the button down from
+  in tests with each press up to a tenth of a second early or late. Just holding the button down from
   the start loses.
 - The picture agrees with the rules: the arc, the cups, the jar's level, the puddles and the signs.
 - The button, interrupted presses, the figures, the verdicts, saving, and the layout on a phone.

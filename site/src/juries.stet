@@ -55,7 +55,7 @@ pub const snoring: List<Shade> = [
   juror(:vintner, beat: (20, 200), lap: 440, cup: (220, 120), head_start: 480),
 ]
 
-// Three stand far off, and four crowd your feet, so a majority needs the last of the jar.
+// Three stand far off, and four crowd your feet, so no majority is won with a strong stream.
 pub const moon: List<Shade> = [
   juror(:beekeeper, beat: (730, 900), lap: 510, cup: (230, 120), head_start: 550),
   juror(:oarsman, beat: (650, 880), lap: 450, cup: (230, 130), head_start: 100),
