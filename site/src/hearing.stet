@@ -55,7 +55,11 @@ pub fn Hearing.water(self) -> Water { jarful - @poured_at.size }
 
 pub fn Hearing.is_pouring(self) -> Bool { @poured_at.last() == @clock }
 
-pub fn Hearing.votes(self) -> Int { @cups.count(drops => drops == @cupful) }
+pub fn Hearing.votes(self) -> Int {
+  claim result == @minds().count(mind => mind == :won)
+
+  @cups.count(drops => drops == @cupful)
+}
 
 pub fn majority_of(jurors: Int) -> Int { jurors / 2 + 1 }
 
@@ -66,6 +70,12 @@ pub fn Hearing.has_majority(self) -> Bool {
 }
 
 pub fn Hearing.is_lost(self) -> Bool {
+  claim result == (2 * @minds().count(mind => mind == :passed_over) >= @jury.size)
+
+  // Nobody who has won is told that they can't, and a hearing that's over is either won or lost.
+  claim not (result and @has_majority())
+  claim if @is_over() { result or @has_majority() }
+
   @minds().count(mind => mind != :passed_over) < majority_of(@jury.size)
 }
 
@@ -77,6 +87,13 @@ pub fn Hearing.is_over(self) -> Bool {
 
 // A shade is passed over once no drop that's left can come down anywhere on its beat.
 pub fn Hearing.mind(self, seat: Int) -> Mind {
+  claim (result == :won) == (@fates.count(fate => fate == :cup(seat)) >= @cupful)
+  claim if result != :won {
+    (result == :undecided) == any drop in @fates.size..jarful {
+      reach(jarful - drop) + cup_radius >= @jury[seat].nearest
+    }
+  }
+
   if @cups[seat] == @cupful { return :won }
   is_too_far = reach_of_drop(@fates.size) < @jury[seat].nearest - cup_radius
   if is_too_far or @is_over() { :passed_over } else { :undecided }
@@ -100,8 +117,21 @@ pub fn Hearing.tick(edit self, is_held: Bool) {
     }
   }
 
+  claim @votes() >= old @votes()
+
+  // So a hearing that's been called lost can never be won after all.
+  claim if old @is_lost() { @is_lost() } by { no_fewer_passed_over(old @minds(), @minds()) }
+
   @pass_time()
   if @water() > 0 and (is_held or not @minds().has(:undecided)) { @poured_at.push(@clock) }
+}
+
+proof fn no_fewer_passed_over(before: [Mind], after: [Mind]) {
+  require before.size == after.size
+  require every seat, mind in before { mind != :passed_over or after[seat] == :passed_over }
+  claim before.count(mind => mind == :passed_over) <= after.count(mind => mind == :passed_over)
+
+  if before.size > 0 { no_fewer_passed_over(before[1..], after[1..]) }
 }
 
 // Moves the clock on, and lands the oldest drop in the air if its flight is over.

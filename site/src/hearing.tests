@@ -56,6 +56,22 @@ test "a shade is passed over when the last drop that could reach it is down" {
   expect hearing.mind(0) == :passed_over and hearing.cups == [65, 0]
 }
 
+test "the votes already won still count toward a majority" {
+  // The first is won and the second is passed over, so the third decides it.
+  var hearing = Hearing([statue(900), statue(800, raised: 1), statue(100, raised: 1)], 10)
+  hearing.run(400, is_held: true)
+  expect hearing.minds() == [:won, :passed_over, :undecided] and not hearing.is_lost()
+  hearing.run(800, is_held: true)
+  expect hearing.minds() == [:won, :passed_over, :passed_over] and hearing.is_lost()
+}
+
+test "a tie is lost, and so is a hearing with no jury" {
+  var hearing = Hearing([statue(900), statue(800, raised: 1)], 10)
+  hearing.run(400, is_held: true)
+  expect hearing.votes() == 1 and hearing.is_lost()
+  expect Hearing([], 10).is_lost()
+}
+
 test "the jar runs out by itself when every mind is made up" {
   var hearing = Hearing([statue(900)], 10)
   hearing.run(10, is_held: true)

@@ -1,5 +1,5 @@
 import test_tabs { css, wait }
-import ./playing { call_jury, open_court }
+import ./playing { call_jury, figures, open_court }
 
 test "the speech stops when the water does, and goes on from the same word" with test_tabs {
   tab = open_court()
@@ -27,4 +27,15 @@ test "the caption says when a majority has gone out of reach" with test_tabs {
   expect not tab.has_text(css(".caption"), "too many to win")
   wait(200ms)
   expect tab.has_text(css(".caption"), "too many to win")
+}
+
+test "a player who needs one more vote, and can get it, isn't told to give up" with test_tabs {
+  set_time_limit(120s)
+  tab = open_court()
+  call_jury(tab)
+  tab.key_down("space")
+  wait(14s)
+  expect figures(tab) == ["2", "3", "2", "6.0s"]
+  expect tab.has_text(css(".caption"), "Shades of Athens")
+  expect not tab.has_text(css(".caption"), "too many to win")
 }
