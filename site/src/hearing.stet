@@ -48,6 +48,8 @@ pub type Hearing {
   }
 
 pub fn Hearing.new(jury: [Shade], cupful: Cupful) -> Hearing {
+  claim result.water() == jarful and result.votes() == 0
+
   Hearing { jury, cupful, cups: List.filled(jury.size, 0) }
 }
 
@@ -109,6 +111,11 @@ pub fn Hearing.tick(edit self, is_held: Bool) {
   claim every seat in 0..@jury.size {
     if not is_held and @mind(seat) == :undecided { @water() == old @water() }
   }
+
+  claim if old @water() > 0 and not @minds().has(:undecided) { @water() == old @water() - 1 }
+
+  // A drop stays where it ended.
+  claim @fates.starts_with(old @fates)
 
   // A vote is never taken back, and whoever is passed over is out of reach forever.
   claim every seat in 0..@jury.size {

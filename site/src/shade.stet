@@ -40,9 +40,25 @@ pub fn Shade.is_cup_raised(self, clock: Int) -> Bool { @since_raised(clock) < @r
 
 // Whether the cup is held up under water that comes down at `spot`.
 pub fn Shade.is_under(self, spot: Int, clock: Int) -> Bool {
+  spec is_inside_rim = spot - cup_radius <= @distance(clock) <= spot + cup_radius
+  claim result == (@since_raised(clock) < @raised and is_inside_rim)
   claim if result { @nearest - cup_radius <= spot <= @farthest + cup_radius }
 
   @is_cup_raised(clock) and (@distance(clock) - spot).abs() <= cup_radius
+}
+
+// So waiting is never in vain for a shade who's only just in reach: however late it is, the cup
+// will come to the near end of its beat again, and be raised there.
+pub proof fn cup_always_comes_back(shade: Shade, now: Size) {
+  // Both of the shade's rounds begin together once in each period.
+  spec period = shade.lap * (shade.raised + shade.lowered)
+  claim any later in now..=now + period { shade.is_under(shade.nearest - cup_radius, later) }
+
+  together = ((now + shade.head_start) / period + 1) * period
+  prove together.floor_mod(shade.lap) == 0
+  prove together.floor_mod(shade.raised + shade.lowered) == 0
+  prove now <= together - shade.head_start <= now + period
+  prove shade.is_under(shade.nearest - cup_radius, together - shade.head_start)
 }
 
 // How far out along its beat a shade is, when it's this far through its lap.

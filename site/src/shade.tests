@@ -13,6 +13,12 @@ test "a marcher keeps an even pace" {
   expect [75, 150, 300, 450].map(clock => walker(:weaver).distance(clock)) == [350, 400, 500, 400]
 }
 
+test "a head start moves the walk and the cup alike" {
+  shade = Shade { ..walker(:weaver), head_start: 150 }
+  expect [0, 150].map(clock => shade.distance(clock)) == [400, 500]
+  expect [49, 50, 149, 150].map(clock => shade.is_cup_raised(clock)) == [true, false, false, true]
+}
+
 test "a cup catches out to its rim and no farther" {
   caught = [367, 368, 432, 433].map(spot => walker(:weaver).is_under(spot, 150))
   expect caught == [false, true, true, false]
