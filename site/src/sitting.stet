@@ -1,6 +1,6 @@
 // A trial from the reading of the charge to the verdict, which is a hearing and its ceremony.
 import ./hearing { Hearing }
-import ./jar { ticks_per_second }
+import ./jar { jarful, ticks_per_second }
 import ./speechwriter { winning_timing }
 import ./trials { Trial }
 
@@ -20,27 +20,69 @@ pub type Sitting {
   // When each seat made up its mind, by the hearing's clock.
   decided_at: Map<Int, Int> = Map(),
 }
+  claim @hearing.jury == @trial.jury() and @hearing.cupful == @trial.cupful
+  // The jar is full until the jury is down.
+  claim if @phase is :charge | :summons { @hearing.water() == jarful and @hearing.clock == 0 }
+  // The votes are counted as soon as the whole jar is in cups or on the floor, and no sooner.
+  claim (@phase is :count | :verdict) == (@hearing.cups.sum() + @hearing.spilled == jarful)
+  claim if @phase is :summons | :count { 0 <= @ticks_in_phase < ceremony_ticks }
+  // Nobody can take over another's speech, or carry its votes to another trial.
+  claim every method { @speaker == old @speaker and @trial == old @trial }
+  // Water runs only while pleading.
+  claim every pub method {
+    old @phase == :pleading or @hearing.water() == old @hearing.water()
+  }
 
 pub fn Sitting.new(trial: Trial, speaker: Speaker = :player) -> Sitting {
+  claim result.trial == trial and result.speaker == speaker and result.phase == :charge
+
   Sitting { trial, speaker, hearing: trial.open() }
 }
 
 pub fn Sitting.summon(edit self) {
-  if @phase == :charge { @enter(:summons) }
+  claim if old @phase == :charge { @phase == :summons } else { identical(self, old self) }
+
+  if @phase != :charge { return }
+  @phase = :summons
+  @ticks_in_phase = 0
 }
 
 pub fn Sitting.tick(edit self, is_held: Bool) {
-  @ticks_in_phase += 1
-  match @phase {
-    :charge => {}
-    :summons => if @ticks_in_phase == ceremony_ticks { @enter(:pleading) }
-    :pleading => @plead(is_held)
-    // The hearing's clock runs on, so that the last splashes can settle.
-    :count | :verdict => {
-      @hearing.tick(false)
-      if @phase == :count and @ticks_in_phase == ceremony_ticks { @enter(:verdict) }
-    }
+  // The button works the spout for the player, and does nothing while the speechwriter has it.
+  spec is_pulled = match old @speaker {
+    :player => is_held
+    :speechwriter => winning_timing(old @trial).is_held(old @hearing.clock)
   }
+
+  claim if old @phase == :pleading and old @hearing.water() > 0 {
+    is_running = is_pulled or not @hearing.minds().has(:undecided)
+    @hearing.water() == old @hearing.water() - if is_running { 1 } else { 0 }
+  }
+
+  claim if old @phase == :pleading { @hearing.clock == old @hearing.clock + 1 }
+
+  // The phases come in order, and a charge waits for the player.
+  claim if @phase == old @phase { @ticks_in_phase == old @ticks_in_phase + 1 }
+  claim if @phase != old @phase { old @phase != :charge and Int(@phase) == Int(old @phase) + 1 }
+
+  // No vote is lost, and none changes once they're being counted.
+  claim @hearing.votes() >= old @hearing.votes()
+  claim if old @phase is :count | :verdict { @hearing.cups == old @hearing.cups }
+
+  match @phase {
+    :charge | :summons => {}
+    :pleading => {
+      @hearing.tick(@is_speaking(is_held))
+      note_decisions(edit @decided_at, @hearing)
+    }
+    // The hearing's clock runs on, so that the last splashes can settle.
+    :count | :verdict => @hearing.tick(false)
+  }
+
+  ticks = @ticks_in_phase + 1
+  next = phase_after(@phase, ticks == ceremony_ticks, @hearing.is_over())
+  @ticks_in_phase = if next == @phase { ticks } else { 0 }
+  @phase = next
 }
 
 // How long ago a juror was won or passed over.
@@ -48,21 +90,22 @@ pub fn Sitting.since_decided(self, seat: Int) -> Int? {
   @decided_at.get(seat).map(time => @hearing.clock - time)
 }
 
-fn Sitting.plead(edit self, is_held: Bool) {
-  is_speaking = match @speaker {
+fn Sitting.is_speaking(self, is_held: Bool) -> Bool {
+  match @speaker {
     :player => is_held
     :speechwriter => winning_timing(@trial).is_held(@hearing.clock)
   }
-
-  @hearing.tick(is_speaking)
-  for seat, mind in @hearing.minds() {
-    if mind != :undecided and not @decided_at.has(seat) { @decided_at[seat] = @hearing.clock }
-  }
-
-  if @hearing.is_over() { @enter(:count) }
 }
 
-fn Sitting.enter(edit self, phase: Phase) {
-  @phase = phase
-  @ticks_in_phase = 0
+fn note_decisions(edit decided_at: Map<Int, Int>, hearing: Hearing) {
+  for seat, mind in hearing.minds() {
+    if mind != :undecided and not decided_at.has(seat) { decided_at[seat] = hearing.clock }
+  }
+}
+
+table phase_after(phase: Phase, is_ceremony_over: Bool, is_jar_down: Bool) -> Phase {
+  :summons  | true | _    => :pleading
+  :pleading | _    | true => :count
+  :count    | true | _    => :verdict
+  _         | _    | _    => phase
 }

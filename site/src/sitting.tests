@@ -28,3 +28,31 @@ test "the speechwriter wins, whatever the button does" {
   sitting.run(120 * ticks_per_second, is_held: each(true, false))
   expect sitting.phase == :verdict and sitting.hearing.has_majority()
 }
+
+// The winning timings are proved of a bare hearing, so the ceremony mustn't change how one plays.
+test "the same presses give the same hearing, with or without the ceremony" (
+  trial: Trial,
+  spells: List<u8>,
+) {
+  var sitting = Sitting(trial), hearing = trial.open()
+  sitting.summon()
+  sitting.run(120, is_held: true)
+  for i, ticks in spells {
+    sitting.run(ticks, is_held: i % 2 == 0)
+    for _ in 0..ticks { hearing.tick(i % 2 == 0) }
+  }
+
+  expect sitting.hearing == hearing
+}
+
+test "a juror's decision is timed from the tick on which it was made" {
+  var sitting = Sitting(:figs)
+  sitting.summon()
+  while sitting.hearing.mind(0) == :undecided {
+    expect sitting.since_decided(0) is none
+    sitting.tick(true)
+  }
+
+  sitting.run(30, is_held: false)
+  expect sitting.since_decided(0) == 30
+}
