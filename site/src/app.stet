@@ -8,6 +8,10 @@ import ./stage { Stage }
 import ./tally { Tally }
 import ./transcript { Caption }
 
+// "Show me" never changes the record: only the player's votes are saved, and only in one place.
+claim before court.save_votes(heard) { heard.speaker == :player }
+claim never uses Storage.set except [court.save_votes, sound.toggle]
+
 view Page() {
   <main
     id="court"

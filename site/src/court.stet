@@ -24,7 +24,7 @@ pub table Step | label: Str {
   begin_again  | "Another night"
 }
 
-live saved = storage.slot("record", Record {})
+live saved = storage.slot("record", Record())
 pub live record = @saved.value
 
 pub var sitting = Sitting(@record.first_open() else Trial.figs)
@@ -95,7 +95,10 @@ fn tick() {
   votes_before = @sitting.hearing.votes()
   @sitting.tick(@grips.size > 0)
   for note in notes_for(@sitting) { sound.play(note) }
+  if @sitting.hearing.votes() > votes_before and not @is_watching { save_votes(@sitting) }
+}
 
-  (heard, votes) = (@trial, @sitting.hearing.votes())
-  if votes > votes_before and not @is_watching { @saved.change(it => it.add(heard, votes)) }
+// The claims in app.stet say who may call this.
+fn save_votes(heard: Sitting) {
+  @saved.change(it => it.add(heard.trial, heard.hearing.votes()))
 }

@@ -11,6 +11,31 @@ test "a win is kept, and the next visit opens at the next trial" {
   expect tab.texts(css("h2")) == ["The Plucked Man"]
   expect tab.is_visible("I, The Sacred Figs, remembered by all")
   expect tab.is_visible("II, The Plucked Man, not yet won")
+  expect tab.texts(css(".trial.unanimous")) == ["I"]
+}
+
+test "each vote is saved as it's won, and two tabs that plead at once both keep theirs" {
+  set_time_limit(120s)
+  (first, second) = (open_court(), open_court())
+  second.click("II, The Plucked Man, not yet won")
+  for tab in [first, second] {
+    tab.set_frame_rate(4)
+    tab.click("Call the jury")
+    tab.key_down("space")
+  }
+
+  wait(20s)
+  expect figures(first)[0] == "2" and figures(second)[0] == "1"
+  expect first.stored(:local, "record") == `{"best_votes":{"rooster":1,"figs":2}}`
+}
+
+test "when every trial has been won, the night begins again" {
+  tab = open_court()
+  votes = `{"figs":3,"rooster":3,"stump":3,"noses":4,"snoring":4,"moon":4,"living":5}`
+  tab.store(:local, "record", "\{\"best_votes\":{votes}}")
+  tab.reload()
+  expect tab.texts(css("h2")) == ["The Sacred Figs"]
+  expect tab.texts(css(".trial.unanimous")) == ["III"] and tab.count(css(".trial.acquitted")) == 6
 }
 
 test "a record that can't be read is a fresh start" {
@@ -50,6 +75,7 @@ test "the speechwriter wins, but it doesn't count" {
   tab.click("Plead it yourself")
   expect tab.is_visible("Hold to speak") and figures(tab) == ["0", "3", "5", "20.0s"]
   expect tab.texts(css("[aria-current=true]")) == ["I"]
+  expect tab.stored(:local, "record") is none
 }
 
 test "the one button interrupts the speechwriter" {

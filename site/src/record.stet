@@ -10,21 +10,30 @@ pub table Standing | label: Str {
 }
 
 // The votes are kept by the trial's name, so that trials can be added or reordered.
-pub data Record { best_votes: Map<Text, Int> = Map() }
-Record is Json
+pub type Record { best_votes: Map<Text, Int> = Map() }
+  // Playing again never costs anyone a verdict.
+  claim every method {
+    every other: Trial { @best(other) >= (old self).best(other) }
+  }
+
+pub Record is Json
+
+pub fn Record.new() -> Record { Record {} }
 
 pub fn Record.best(self, trial: Trial) -> Int { @best_votes.get(trial.name) else 0 }
 
 pub fn Record.add(edit self, trial: Trial, votes: Int) {
   claim @best(trial) == max(votes, old @best(trial))
-
-  // Playing again never costs anyone a verdict.
-  claim every other: Trial { @best(other) >= (old self).best(other) }
+  claim every other: Trial { other == trial or @best(other) == (old self).best(other) }
 
   if votes > @best(trial) { @best_votes[trial.name] = votes }
 }
 
 pub fn Record.standing(self, trial: Trial) -> Standing {
+  spec against = trial.jury().size - @best(trial)
+  claim (result == :open) == (@best(trial) <= against)
+  claim (result == :unanimous) == (against <= 0)
+
   jurors = trial.jury().size
   if @best(trial) >= jurors { return :unanimous }
   if @best(trial) >= majority_of(jurors) { :acquitted } else { :open }
@@ -42,4 +51,14 @@ test "a trial is closed by a majority, and not before" {
   }
 
   expect record.first_open() == Trial.rooster
+}
+
+test "a bare majority is enough to move on, and a night that's all won has no open trial" {
+  var record = Record {}
+  for trial in Trial.all {
+    expect record.first_open() == trial
+    record.add(trial, majority_of(trial.jury().size))
+  }
+
+  expect record.first_open() is none
 }
