@@ -1,7 +1,9 @@
-import test_tabs { css, wait }
+import test_tabs { BrowserTab, css, wait }
 import ./playing { call_jury, figures, open_court, water }
 
 with test_tabs
+
+fn is_pressed(tab: BrowserTab) -> Bool { tab.attribute("Hold to speak", "aria-pressed") == "true" }
 
 test "water runs only while the space bar is held" {
   tab = open_court()
@@ -56,4 +58,38 @@ test "leaving the tab stops the spout" {
   tab.show()
   wait(1s)
   expect water(tab) == "19.0s"
+}
+
+// The key would come up in another window, where the page can't hear it.
+test "when the window loses the focus, the spout stops, though the page still shows" {
+  tab = open_court()
+  call_jury(tab)
+  tab.focus("Hold to speak")
+  tab.key_down("space")
+  wait(1s)
+  expect is_pressed(tab)
+
+  // The button is the last control, so Tab takes the focus out to the browser's own.
+  tab.press("tab")
+  expect not is_pressed(tab)
+  wait(1s)
+  expect water(tab) == "19.0s"
+}
+
+test "a touch on the picture calls the jury, and spends no water" {
+  tab = open_court()
+  tab.finger_down(css("canvas"), 20.0, 20.0)
+  wait(3s)
+  expect tab.is_visible("Hold to speak") and water(tab) == "20.0s"
+}
+
+test "other keys, and the browser's shortcuts, spend no water" {
+  tab = open_court()
+  call_jury(tab)
+  for keys in [["a", "shift"], ["control", "space"], ["alt", "enter"], ["meta", "space"]] {
+    for key in keys { tab.key_down(key) }
+    wait(500ms)
+    for key in keys { tab.key_up(key) }
+    expect water(tab) == "20.0s"
+  }
 }
