@@ -1,4 +1,5 @@
 // How a juror moves. A shade's place and cup depend only on the clock, and never on the player.
+import ./jar { flight_ticks }
 import ./trades { Trade }
 
 // A cup catches whatever comes down within this distance of its middle.
@@ -37,6 +38,21 @@ pub fn Shade.since_raised(self, clock: Int) -> Int {
 }
 
 pub fn Shade.is_cup_raised(self, clock: Int) -> Bool { @since_raised(clock) < @raised }
+
+// Whether the cup is up, but it's too late to pour for it. A drop that's asked for now leaves on
+// the next tick, and then has its flight to make.
+pub fn Shade.is_tiring(self, clock: Size) -> Bool {
+  // A steady cup is never lowered before that drop comes down.
+  claim if @is_cup_raised(clock) and not result {
+    every wait in 0..=1 + flight_ticks { @is_cup_raised(clock + wait) }
+  }
+
+  // Nor is it a false alarm, if the cup stays down for longer than a drop flies.
+  claim if result { @is_cup_raised(clock) }
+  claim if result and @lowered > flight_ticks { not @is_cup_raised(clock + 1 + flight_ticks) }
+
+  0 < @raised - @since_raised(clock) <= 1 + flight_ticks
+}
 
 // Whether the cup is held up under water that comes down at `spot`.
 pub fn Shade.is_under(self, spot: Int, clock: Int) -> Bool {

@@ -1,6 +1,5 @@
 // Where a juror is drawn, and how they hold their cup.
 import ../hearing { Mind }
-import ../jar { flight_ticks }
 import ../shade { Shade }
 import ../sitting { Sitting }
 import ./layout { cups_y, floor_y, x_at }
@@ -69,9 +68,8 @@ fn lift(shade: Shade, clock: Int) -> F64 {
 
 // A cup trembles once it's too late to pour for it, and is tipped back to be drunk.
 fn tilt(shade: Shade, clock: Int, mind: Mind, reaction: F64) -> F64 {
-  is_tiring = 0 < shade.raised - shade.since_raised(clock) <= flight_ticks
   match mind {
-    :undecided if is_tiring => (F64(clock) * 0.7).sin() * 0.1
+    :undecided if shade.is_tiring(clock) => (F64(clock) * 0.7).sin() * 0.1
     :won => -0.4 * reaction
     else => 0.0
   }

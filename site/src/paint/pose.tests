@@ -1,3 +1,4 @@
+import ../hearing { Hearing }
 import ../jar { reach_of_drop }
 import ../sitting { Phase }
 import ../trials { Trial }
@@ -27,5 +28,42 @@ test "everyone is down when the speech begins, and back in their sign by the ver
   for (phase, descent) in [(Phase.pleading, 1.0), (Phase.verdict, 0.0)] {
     while sitting.phase != phase { sitting.tick(true) }
     for seat in 0..9 { expect Pose(sitting, seat).descent == descent }
+  }
+}
+
+test "a gold cup trembles just when a drop that's asked for now would find it lowered" {
+  var sitting = Sitting(Trial.all[each(0..Trial.all.size)])
+  sitting.summon()
+  while sitting.phase != :pleading { sitting.tick(false) }
+
+  // Every cup goes up and down in this time.
+  for _ in 0..600 {
+    sitting.tick(false)
+    landing = landing_of_next_drop(sitting.hearing)
+    for seat, shade in sitting.hearing.jury {
+      pose = Pose(sitting, seat)
+      expect (pose.cup_tilt != 0.0) == (pose.is_cup_open and not shade.is_cup_raised(landing))
+    }
+  }
+}
+
+fn landing_of_next_drop(take hearing: Hearing) -> Int {
+  while hearing.fates.is_empty() { hearing.tick(true) }
+
+  hearing.clock
+}
+
+test "a trembling cup rocks both ways, far enough to see, in each sixth of a second" {
+  var sitting = Sitting(:figs), tilts = List<F64>()
+  sitting.summon()
+
+  // The baker lowers his cup at 270.
+  while sitting.hearing.clock < 269 {
+    sitting.tick(false)
+    if sitting.hearing.clock >= 220 { tilts.push(Pose(sitting, 0).cup_tilt) }
+  }
+
+  for sixth in tilts.chunks(10) {
+    expect sixth.any(tilt => tilt > 0.08) and sixth.any(tilt => tilt < -0.08)
   }
 }
