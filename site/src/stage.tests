@@ -14,6 +14,11 @@ fn is_wet(tab: BrowserTab, x: Int, y: Int) -> Bool {
   g > 125 and b > 140 and b > r + 15
 }
 
+fn is_gold(tab: BrowserTab, x: Int, y: Int) -> Bool {
+  TestColor { r, g, b, .. } = color(tab, x, y)
+  r > 150 and g > 120 and r > b + 80
+}
+
 test "the street has a blue night over a red pavement" {
   tab = open_court()
   (sky, pavement) = (color(tab, 300, 230), color(tab, 300, 580))
@@ -69,4 +74,44 @@ test "a shade stands where the rules put it, with a gold cup that shows its wate
   x = 1010 - potter.distance(360)
   stem = color(tab, x, 388 + 25)
   expect is_wet(tab, x, 388 + 16) and stem.r > 190 and stem.b < 90
+}
+
+// The post is 3 wide and 18 tall, which tells it from a cup and from the dots along the beat.
+fn has_post(tab: BrowserTab, x: Int) -> Bool {
+  [381, 394].all(
+    y => is_gold(tab, x, y) and not is_gold(tab, x - 4, y) and not is_gold(tab, x + 4, y)
+  )
+}
+
+test "the gold post stands where the farthest shade who's left would be passed over" {
+  set_time_limit(120s)
+  tab = open_court()
+  call_jury(tab)
+
+  // The spout is at 1010, and the near rims come to 688, 508, 328 and 148 from it. The cobbler's
+  // comes nearer than the last drop, which flies 16.
+  posts = [322, 502, 682, 862, 994]
+  expect posts.filter(x => has_post(tab, x)) == [322]
+  tab.key_down("space")
+
+  // These are moments when no cup is in front of it.
+  for (time, post) in [(6.1s, 502), (2.9s, 682), (3s, 862), (7s, 994)] {
+    wait(time)
+    expect posts.filter(x => has_post(tab, x)) == [post]
+  }
+
+  wait(2.5s)
+  expect not posts.any(x => has_post(tab, x))
+}
+
+test "a lowered cup isn't gold" {
+  tab = open_court()
+  call_jury(tab)
+  wait(1.5s)
+  potter = Trial.figs.jury()[1]
+  expect not potter.is_cup_raised(90)
+
+  // A lowered cup's rim is 12 nearer to its shade, and 96 above the floor. This is its lid.
+  expect color(tab, 1010 - potter.distance(90) - 12, 500 - 6)
+    == TestColor { r: 127, g: 134, b: 168, a: 255 }
 }

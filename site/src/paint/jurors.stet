@@ -1,6 +1,7 @@
 // Draws a juror, in their sign or on the floor.
 import browser
 import ../hearing { Hearing }
+import ../last_chance { last_chance, next_to_be_lost }
 import ../shade { cup_radius }
 import ../sitting { Sitting }
 import ../trades { Trade }
@@ -94,9 +95,9 @@ pub fn draw_remark(pen: CanvasRenderingContext2D, sitting: Sitting, seat: Int) {
 
 // Chalks the beat of whoever would be lost next, with a post where the stream would pass them.
 pub fn draw_last_chance(pen: CanvasRenderingContext2D, hearing: Hearing) {
-  seat = hearing.minds().find(:undecided) else return
+  seat = next_to_be_lost(hearing) else return
   shade = hearing.jury[seat]
-  nearest = max(shade.nearest - cup_radius, 0)
+  nearest = last_chance(shade)
   for distance in nearest..shade.farthest + cup_radius by 9 {
     dot(pen, Point(x_at(distance), cups_y), 1.3, "#e8b03c90")
   }
