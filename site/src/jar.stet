@@ -22,6 +22,16 @@ pub proof fn less_water_never_reaches_farther(less: Water, more: Water) {
   claim if less + 2 <= more { reach(less) < reach(more) }
 }
 
+// How long the water would last, in tenths of a second, rounded up.
+pub fn tenths_of_speech(water: Water) -> Int {
+  claim (result - 1) * ticks_per_second < water * 10 <= result * ticks_per_second
+
+  // It only reads 0.0 when the jar is dry.
+  claim (result == 0) == (water == 0)
+
+  (water * 10).ceil_div(ticks_per_second)
+}
+
 expect reach(jarful) == 916
 expect reach(600) == 466
 expect reach_of_drop(jarful - 1) == 16

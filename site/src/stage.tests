@@ -40,6 +40,9 @@ test "half of the speech leaves half of the jar, and wets only the far half of t
   expect not is_wet(tab, 1165, 190) and is_wet(tab, 1165, 202)
   expect is_wet(tab, 40, 596) and not is_wet(tab, 800, 600)
 
+  // The potter caught the drops that would have fallen here.
+  expect not is_wet(tab, 263, 596) and is_wet(tab, 340, 596)
+
   // The cross that marks the aim is 466 from the spout.
   expect is_wet(tab, 544, 388)
 }
@@ -114,4 +117,16 @@ test "a lowered cup isn't gold" {
   // A lowered cup's rim is 12 nearer to its shade, and 96 above the floor. This is its lid.
   expect color(tab, 1010 - potter.distance(90) - 12, 500 - 6)
     == TestColor { r: 127, g: 134, b: 168, a: 255 }
+}
+
+test "a cup is drawn trembling before it's lowered" {
+  tab = open_court()
+  call_jury(tab)
+  baker = Trial.figs.jury()[0]
+
+  // His cup is steady at tick 204, and at 222 its stem has swung out toward the jar.
+  wait(3.4s)
+  expect not is_gold(tab, 1010 - baker.distance(204) + 4, 388 + 27)
+  wait(300ms)
+  expect is_gold(tab, 1010 - baker.distance(222) + 4, 388 + 27)
 }

@@ -1,11 +1,10 @@
 // The figures under the picture.
 import ./court
 import ./hearing { majority_of }
-import ./jar { ticks_per_second }
+import ./jar { tenths_of_speech }
 
 pub view Tally() {
-  // This rounds up, so that it only reads 0.0 when the jar is dry.
-  live tenths = (court.sitting.hearing.water() * 10).ceil_div(ticks_per_second)
+  live tenths = tenths_of_speech(court.sitting.hearing.water())
   live votes = court.sitting.hearing.votes()
   live needed = majority_of(court.sitting.hearing.jury.size)
   live in_reach = court.sitting.hearing.minds().count(mind => mind == :undecided)
