@@ -37,9 +37,12 @@ These are only tested.
 - How the shades walk, when a cup counts as raised and under a drop, and the exact drop at which a
   shade is passed over. The proofs take those as they're defined.
 - Once every mind is made up, the rest of the jar runs out by itself.
-- Each winning timing wins every vote, has no press or pause under a quarter of a second, and still won
-  in tests with each press up to a tenth of a second early or late. Just holding the button down from
-  the start loses.
+- Each winning timing wins every vote, and has no press or pause under a quarter of a second. With each
+  press up to a tenth of a second early or late, but just as long, it lost 4 of 500 tries in trial III,
+  and none in the others.
+- Holding the button down from the very first tick loses every trial. One unbroken hold that begins
+  later can win: of the 600 ticks in the first ten seconds, 72 are winning starts in trial I, 94 in II,
+  17 in IV, and none in the others.
 - The picture agrees with the rules: the arc, the cups, the jar's level, the puddles and the signs.
 - The button, interrupted presses, the figures, the verdicts, saving, and the layout on a phone.
 

@@ -1,5 +1,5 @@
 // Who sits on each jury, from the farthest to the nearest. The numbers were tuned so that holding
-// the button down loses every trial, and patience can win every vote.
+// the button down from the very first tick loses every trial, and patience can win every vote.
 import ./shade { Shade }
 import ./trades { Trade }
 

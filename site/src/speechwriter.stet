@@ -28,6 +28,8 @@ const trials_won: List<Trial> = Trial.all.filter(trial => wins(trial, winning_ti
 pub proof fn every_trial_has_a_winning_timing(trial: Trial) { claim trials_won.has(trial) }
 
 fn wins(trial: Trial, timing: Timing) -> Bool {
+  claim if result { 2 * play(trial, timing).votes() > trial.jury().size }
+
   hearing = play(trial, timing)
   hearing.is_over() and hearing.has_majority()
 }
