@@ -70,10 +70,9 @@ pub proof fn cup_always_comes_back(shade: Shade, now: Size) {
   spec period = shade.lap * (shade.raised + shade.lowered)
   claim any later in now..=now + period { shade.is_under(shade.nearest - cup_radius, later) }
 
+  // At the next such tick, the shade is at the near end, and its cup has just gone up.
   together = ((now + shade.head_start) / period + 1) * period
   prove together.floor_mod(shade.lap) == 0
-  prove together.floor_mod(shade.raised + shade.lowered) == 0
-  prove now <= together - shade.head_start <= now + period
   prove shade.is_under(shade.nearest - cup_radius, together - shade.head_start)
 }
 
