@@ -23,28 +23,59 @@ These are proved, however the button is worked. Like any claim, they cover calls
 
 - **The stream's reach depends only on the water left,** and less water never reaches farther. Each
   drop is caught or missed at that reach, whenever it was poured.
-- **Every drop ends in one cup or on the floor.** None stays in the air past its flight, and a hearing
-  is over just when the cups and the floor add up to the whole jar. A drop is caught only by a raised
-  cup that's under it, and spilled only if no such cup has room.
-- **Whoever is passed over is out of reach forever,** and a vote is never taken back.
-- **Holding spends a drop each tick,** and waiting spends none while anyone is undecided.
-- **Winning takes more votes for you than against,** and playing again never lowers your best vote.
+- **Every drop ends in one cup or on the floor,** and stays there. None stays in the air past its
+  flight. A drop is caught only by a raised cup that's under it, and spilled only if no such cup has room.
+- **A cupful wins a vote,** which is never taken back.
+- **Whoever is passed over is out of reach forever.** A shade without a cupful is passed over just when
+  no drop in the jar or the air flies far enough. Its cup always comes back, raised, to the near end of
+  its beat, so a shade who's only just in reach can be waited for.
+- **Water runs only while pleading.** Then holding spends a drop each tick until the jar is dry, and
+  waiting spends none while anyone is undecided. Once nobody is, the rest runs out by itself.
+- **The verdict comes only once the whole jar is down.** The count begins as soon as the cups and the
+  floor add up to the jar, and no vote changes after that.
+- **Winning takes more votes for you than against.** A trial is called lost just when half of the jury
+  or more are passed over. So it's never called lost when you've won, or won after it was called lost.
+- **"Show me" never saves to the record,** and holding the button adds no water to it. Adding a vote to
+  the record never lowers your best, or changes another trial's.
 - **Every trial has a timing that wins a majority.** The build finds one for each trial and plays it
   through the real rules, and the proof rests on that result.
 
-These are only tested.
+These are proved as far as a number or a yes or no. That the page draws them is only tested.
 
-- How the shades walk, when a cup counts as raised and under a drop, and the exact drop at which a
-  shade is passed over. The proofs take those as they're defined.
-- Once every mind is made up, the rest of the jar runs out by itself.
+- A raised cup that isn't trembling is still up when a drop that's asked for now comes down.
+- The gold post belongs to the undecided shade who'd be passed over first. The drops that fly as far as
+  the post are just those that fly far enough for that shade.
+- The water left is rounded up, so it reads 0.0 only when the jar is dry.
+- A trial is marked as won just when your best vote is a majority, and starred when it's unanimous.
+
+This is where the proofs stop.
+
+- They take each shade's walk, and the times when its cup is up, as they're defined. Those are tested.
+- They're in ticks, and start from whether the button is held. Turning frames into ticks and presses
+  into a hold is tested, except that a right click is proved never to start one.
+- For the record, they show that only `save_votes` and the mute button write to storage, and that
+  `save_votes` is only given the player's own speeches. Its one line, and the reading back, are tested.
+- The claims about saving and the right click assume Stet's experimental model of a page.
+- Nothing is proved about panics. An index or a sum that the compiler can't prove safe is checked at
+  run time.
+
+These are only tested too.
+
+- A second of speech is a second of water at 4, 10, 25 and 125 frames a second. A frame that stalls for
+  a second costs about a quarter of a second of water.
+- The spout stops when the window loses the focus, the tab is hidden or a touch is interrupted. In the
+  tests a hidden tab also loses the focus, so hiding alone isn't tested.
+- A trial on the page plays out as the bare rules do, so a winning timing wins there too.
 - Each winning timing wins every vote, and has no press or pause under a quarter of a second. With each
   press up to a tenth of a second early or late, but just as long, it lost 4 of 500 tries in trial III,
   and none in the others.
 - Holding the button down from the very first tick loses every trial. One unbroken hold that begins
   later can win: of the 600 ticks in the first ten seconds, 72 are winning starts in trial I, 94 in II,
   17 in IV, and none in the others.
-- The picture agrees with the rules: the arc, the cups, the jar's level, the puddles and the signs.
-- The button, interrupted presses, the figures, the verdicts, saving, and the layout on a phone.
+- The picture agrees with the rules: the arc, the cups and their trembling, the gold post, the jar's
+  level, the puddles and the signs.
+- The button, the figures, the captions, the verdicts, saving from two tabs at once, and the layout on
+  a phone.
 
 Which tunes are played is tested, but nobody has listened to them. The game needs sight.
 
@@ -54,7 +85,7 @@ It's all in site/src.
 
 | Files | What they have |
 |-|-|
-| jar, shade, hearing | The rules, in whole numbers |
+| jar, shade, hearing, last_chance | The rules, in whole numbers |
 | trials, juries, trades, speeches | The charges, and who hears them |
 | speechwriter | The winning timings |
 | sitting, record, court | A trial's phases, what's saved, and the page's state |
