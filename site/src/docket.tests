@@ -1,4 +1,4 @@
-import test_tabs { css, wait }
+import test_tabs { BrowserTab, css, wait }
 import ./playing { call_jury, figures, open_court, water, win }
 
 with test_tabs
@@ -51,6 +51,28 @@ test "after a trial is chosen from the keyboard, the space bar is the one button
   expect tab.is_visible("You need 5 votes of 9") and figures(tab) == ["0", "5", "9", "20.0s"]
   tab.press("space")
   expect tab.is_visible("Hold to speak")
+}
+
+test "thinking better of a click on Start over doesn't cost the speech" {
+  tab = open_court()
+  call_jury(tab)
+  speak(tab, "space", 1s)
+  slide_off(tab, "Start over")
+  speak(tab, "space", 1s)
+  expect water(tab) == "18.0s"
+}
+
+fn speak(tab: BrowserTab, key: Str, time: Duration) {
+  tab.key_down(key)
+  wait(time)
+  tab.key_up(key)
+}
+
+fn slide_off(tab: BrowserTab, target: Str) {
+  tab.hover(target)
+  tab.pointer_down()
+  tab.point_at(css("canvas"), 20.0, 20.0)
+  tab.pointer_up()
 }
 
 test "starting over in the middle of a word fills the jar and stops the spout" {
