@@ -1,4 +1,4 @@
-import test_tabs { BrowserTab, css, wait }
+import test_tabs { BrowserTab, css, role, wait }
 import ./playing { call_jury, figures, open_court, water, win }
 
 with test_tabs
@@ -60,6 +60,23 @@ test "thinking better of a click on Start over doesn't cost the speech" {
   slide_off(tab, "Start over")
   speak(tab, "space", 1s)
   expect water(tab) == "18.0s"
+}
+
+// The controls are found on the page, so this covers any that's added.
+test "the keys still speak after a press on any control that doesn't end in a click" {
+  set_time_limit(120s)
+  (key, is_right_click) = each(("space", false), ("enter", true))
+  tab = open_court()
+  call_jury(tab)
+  labels = tab.texts(role(:button))
+  expect labels.has("Show me")
+
+  for done, label in labels {
+    control = css("button", text: label)
+    if is_right_click { tab.right_click(control) } else { slide_off(tab, control) }
+    speak(tab, key, 1s)
+    expect water(tab) == "{19 - done}.0s" and tab.is_visible("Mute")
+  }
 }
 
 fn speak(tab: BrowserTab, key: Str, time: Duration) {
