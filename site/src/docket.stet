@@ -4,12 +4,14 @@ import ./court
 import ./sound
 import ./trials { Trial }
 
-// These buttons keep Space and Enter for themselves, and hand them back once one has been used.
+// While one of these buttons has the focus it keeps Space and Enter, and it hands them back once it
+// has been used. Only Tab gives it the focus, since a press of the mouse may not end in a click.
 pub view Docket() {
   <div
     class="docket"
     role="presentation"
     on.keydown={event.stop_propagation()}
+    on.mousedown.prevent={}
     on.click={return_to_court()}
   >
     <nav aria-label="Trials">
