@@ -58,7 +58,7 @@ class Tab:
 
 
 def wait_until(condition, complaint):
-    deadline = time.monotonic() + 60
+    deadline = time.monotonic() + 120
     while not condition():
         assert time.monotonic() < deadline, complaint
         time.sleep(0.1)

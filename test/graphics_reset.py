@@ -2,11 +2,25 @@
 """A browser wipes every canvas when its graphics are reset, and the picture has to come back."""
 from chromium import open_court, wait_until
 
-# These keep the canvases on a GPU, which is drawn in software.
+# These keep the canvases on a GPU, which is drawn in software and allowed to be slow.
 ON_A_GPU = ["--enable-gpu", "--use-gl=angle", "--use-angle=swiftshader", "--ignore-gpu-blocklist",
-            "--enable-gpu-rasterization"]
+            "--enable-gpu-rasterization", "--disable-gpu-watchdog"]
 
-SKY = "[...document.querySelector('canvas').getContext('2d').getImageData(300, 230, 1, 1).data]"
+# From now on every frame has the same time, so each is drawn like the last.
+STOP_THE_CLOCK = """{
+  const request = requestAnimationFrame, now = performance.now()
+  requestAnimationFrame = draw => request(() => draw(now))
+}"""
+
+# The picture at a quarter of its width. Reading the canvas itself would take it off the GPU.
+THUMBNAIL = """{
+  const pen = new OffscreenCanvas(320, 160).getContext('2d')
+  pen.drawImage(document.querySelector('canvas'), 0, 0, 320, 160)
+  Array.from(pen.getImageData(0, 0, 320, 160).data)
+}"""
+
+# Two paintings of the same strokes have been seen to differ by 2 in 255.
+ROUNDING = 4
 
 
 def reset_graphics(tab):
@@ -18,7 +32,14 @@ def reset_graphics(tab):
 
 with open_court(*ON_A_GPU) as tab:
     tab.call_jury()
+    tab.run(STOP_THE_CLOCK)
     tab.wait_for_frames(3)
-    reset_graphics(tab)
-    red, _, blue, _ = tab.run(SKY)
-    assert blue > red, "the sky has gone"
+    before = tab.run(THUMBNAIL)
+    sky = 4 * (57 * 320 + 75)
+    assert before[sky + 2] > before[sky], "the sky isn't blue"
+
+    for _ in range(2):
+        reset_graphics(tab)
+        after = tab.run(THUMBNAIL)
+        changes = sum(abs(old - new) > ROUNDING for old, new in zip(before, after, strict=True))
+        assert changes == 0, f"{changes} of the picture's {len(before)} values changed"
