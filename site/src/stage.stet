@@ -7,6 +7,9 @@ import ./paint/scene { Scenery }
 
 var sharpness = sharpness_needed()
 
+// When the browser resets its graphics it wipes the scenery's sheets, so the canvas starts afresh.
+var resets = 0
+
 // This goes up in halves, since all the scenery is painted again whenever it changes.
 fn sharpness_needed() -> F64 {
   pixels = F64(Window.size().0) * window.device_pixel_ratio
@@ -21,6 +24,7 @@ task follow_window {
 }
 
 fn animate(canvas: HTMLCanvasElement) {
+  canvas.on_contextrestored(_ => @resets += 1)
   pen = canvas.get_context("2d") else return
   scenery = Scenery(@sharpness)
   loop {
@@ -32,7 +36,7 @@ fn animate(canvas: HTMLCanvasElement) {
 
 pub view Stage() {
   <canvas
-    key={(@sharpness * 2.0).to_int_clamped()}
+    key={((@sharpness * 2.0).to_int_clamped(), @resets)}
     width={(width * @sharpness).to_int_clamped()}
     height={(height * @sharpness).to_int_clamped()}
     role="img"
