@@ -76,6 +76,18 @@ test "when the window loses the focus, the spout stops, though the page still sh
   expect water(tab) == "19.0s"
 }
 
+// While the browser's menu is open, or a Mac's Command key is down, the page doesn't hear a key
+// come up. So here the space bar never does.
+test "the spout stops when a menu or the Command key would hide the end of a press" {
+  tab = open_court()
+  call_jury(tab)
+  tab.key_down("space")
+  wait(1s)
+  if each(true, false) { tab.right_click(css(".tally")) } else { tab.press("meta") }
+  wait(1s)
+  expect water(tab) == "19.0s"
+}
+
 test "a touch on the picture calls the jury, and spends no water" {
   tab = open_court()
   tab.finger_down(css("canvas"), 20.0, 20.0)
