@@ -48,6 +48,13 @@ class Tab:
         for _ in range(count):
             self.run("new Promise(requestAnimationFrame)")
 
+    def stop_the_clock(self):
+        """From now on every frame has the same time, so the trial stays as it is."""
+        self.run("""{
+          const request = requestAnimationFrame, now = performance.now()
+          requestAnimationFrame = draw => request(() => draw(now))
+        }""")
+
     def call_jury(self):
         # The page is drawn before its code has started, so the first clicks may not be heard.
         def click():

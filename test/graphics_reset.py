@@ -6,12 +6,6 @@ from chromium import open_court, wait_until
 ON_A_GPU = ["--enable-gpu", "--use-gl=angle", "--use-angle=swiftshader", "--ignore-gpu-blocklist",
             "--enable-gpu-rasterization", "--disable-gpu-watchdog"]
 
-# From now on every frame has the same time, so each is drawn like the last.
-STOP_THE_CLOCK = """{
-  const request = requestAnimationFrame, now = performance.now()
-  requestAnimationFrame = draw => request(() => draw(now))
-}"""
-
 # The picture at a quarter of its width. Reading the canvas itself would take it off the GPU.
 THUMBNAIL = """{
   const pen = new OffscreenCanvas(320, 160).getContext('2d')
@@ -32,7 +26,7 @@ def reset_graphics(tab):
 
 with open_court(*ON_A_GPU) as tab:
     tab.call_jury()
-    tab.run(STOP_THE_CLOCK)
+    tab.stop_the_clock()
     tab.wait_for_frames(3)
     before = tab.run(THUMBNAIL)
     sky = 4 * (57 * 320 + 75)

@@ -1,5 +1,7 @@
 #!/usr/bin/env -S python3 -B
 """Holds the button in ways that test_tabs can't: with two mouse buttons, or both Enter keys."""
+import random
+
 from chromium import open_court
 
 KEYS = {"Space": " ", "Enter": "Enter", "NumpadEnter": "Enter"}
@@ -30,12 +32,16 @@ def is_spout_open(tab):
 
 with open_court("--window-size=1280,800") as tab:
     tab.call_jury()
-    hands = Hands(tab)
-    for control in ["left", "right", "left"]:
+    tab.stop_the_clock()
+    hands, chance = Hands(tab), random.Random(399)
+    speaking = set()
+    for _ in range(200):
+        # Letting go is likelier than pressing, so that the spout is often down to its last hold.
+        control = chance.choice([*KEYS, *MOUSE_BUTTONS] + 3 * sorted(hands.down))
         hands.toggle(control)
-    assert not is_spout_open(tab), "the right button alone holds the spout open"
-    hands.toggle("right")
+        if control not in hands.down:
+            speaking.discard(control)
+        elif control in KEYS or "right" not in hands.down:
+            speaking.add(control)
 
-    for control in ["Enter", "NumpadEnter", "NumpadEnter"]:
-        hands.toggle(control)
-    assert is_spout_open(tab), "one Enter key let go of the other's hold"
+        assert is_spout_open(tab) == bool(speaking), f"after {control}, with {hands.down} down"

@@ -37,6 +37,16 @@ test "a press that's dragged off the button still ends when it's let go" {
   expect water(tab) == "19.0s"
 }
 
+test "a finger goes on speaking as it slides" {
+  tab = open_court()
+  call_jury(tab)
+  tab.finger_down(css("canvas"), 300.0, 300.0)
+  tab.finger_move(css("canvas"), 400.0, 200.0)
+  expect is_pressed(tab)
+  tab.finger_up()
+  expect not is_pressed(tab)
+}
+
 test "with a finger and a key both down, the water runs until the last is gone" {
   tab = open_court()
   call_jury(tab)
