@@ -11,16 +11,18 @@ pub fn on_pointer_down(event: PointerEvent) {
 }
 
 pub fn on_key_down(event: KeyEvent) {
+  // A Mac doesn't report a key that comes up while Command is down.
+  if event.meta { court.release_all() }
   if not is_button_key(event) { return }
   event.prevent_default()
 
   // A key that's still down from the speech mustn't sweep the verdict away.
   if event.repeat { return }
   sound.wake()
-  if court.can_speak { court.hold(:key(event.key)) } else { court.proceed() }
+  if court.can_speak { court.hold(:key(event.code)) } else { court.proceed() }
 }
 
-pub fn on_key_up(event: KeyEvent) { court.release(:key(event.key)) }
+pub fn on_key_up(event: KeyEvent) { court.release(:key(event.code)) }
 
 fn is_button_key(event: KeyEvent) -> Bool {
   event.key is " " | "Enter" and not (event.ctrl or event.alt or event.meta)
@@ -32,6 +34,12 @@ pub fn listen_for_release() {
   window.on_pointercancel(event => court.release(:pointer(event.pointer_id)))
   window.on_blur(_ => court.release_all())
   document.on_visibilitychange(_ => court.release_all())
+  window.on_contextmenu(event => if not event.default_prevented { court.release_all() })
+
+  // If a mouse's main button comes up while another is down, that's reported as a move.
+  window.on_pointermove(event => {
+    if (event.buttons & 1) == 0 { court.release(:pointer(event.pointer_id)) }
+  })
 }
 
 // These are two elements, so that letting go of a long speech can't click the one that follows it.
