@@ -15,6 +15,20 @@ test "the picture and the button fit on the screen together" {
   }
 }
 
+test "on an upright phone with its browser's bars, the button shows under the charge" {
+  tab = open_court()
+  tab.resize(390, 664)
+  button = tab.bounding_box(css("#button"))
+  expect button.y + button.height <= 664.0
+}
+
+test "on a small phone that's on its side, the instructions aren't cut off" {
+  tab = open_court()
+  tab.resize(667, 375)
+  call_jury(tab)
+  expect not tab.bounding_box(css(".caption")).overlaps(tab.bounding_box(css("canvas")))
+}
+
 test "no jumble of presses breaks the page" {
   set_time_limit(120s)
   tab = open_court()
