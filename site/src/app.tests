@@ -1,4 +1,4 @@
-import test_tabs { css }
+import test_tabs { BoundingBox, BrowserTab, css, wait }
 import ./playing { call_jury, open_court }
 
 with test_tabs
@@ -27,6 +27,51 @@ test "on a small phone that's on its side, the instructions aren't cut off" {
   tab.resize(667, 375)
   call_jury(tab)
   expect not tab.bounding_box(css(".caption")).overlaps(tab.bounding_box(css("canvas")))
+}
+
+// These are the sizes of phones and laptops, and those on each side of the style sheet's breaks.
+const widths = [320, 390, 568, 667, 768, 769, 896, 897, 992, 993, 1280]
+const heights = [320, 375, 568, 608, 609, 664, 900, 1180]
+
+test "at every point of a trial, all that's needed to play shows in any window" {
+  set_time_limit(240s)
+  tab = open_court()
+  tab.set_frame_rate(4)
+  expect misfits(tab) == []
+  call_jury(tab)
+  expect misfits(tab) == []
+
+  tab.key_down("space")
+  for (time, sign) in [(15s, "Shades of Athens"), (9s, "Guilty")] {
+    wait(time)
+    expect tab.has_text(css("main"), sign) and misfits(tab) == []
+  }
+
+  tab.click("Show me")
+  expect misfits(tab) == []
+}
+
+// The windows in which the picture, the button or the caption is cut off or covered.
+fn misfits(tab: BrowserTab) -> List<(Int, Int)> {
+  var found = List<(Int, Int)>()
+  for width in widths {
+    for height in heights.filter(height => max(width, height) >= 568) {
+      tab.resize(width, height)
+
+      // The caption isn't needed while a board is up, and may be scrolled away under it.
+      boxes = tab.bounding_boxes(css("canvas, #button, main:not(:has(.board)) .caption"))
+      if not fit(boxes, F64(width), F64(height)) { found.push((width, height)) }
+    }
+  }
+
+  found
+}
+
+fn fit(boxes: [BoundingBox], width: F64, height: F64) -> Bool {
+  boxes.all(box => {
+    is_inside = 0.0 <= box.x <= width - box.width and 0.0 <= box.y <= height - box.height
+    is_inside and boxes.count(other => other.overlaps(box)) == 1
+  })
 }
 
 test "no jumble of presses breaks the page" {
