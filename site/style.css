@@ -172,7 +172,15 @@ mark { padding: 0; background: none; color: var(--water) }
   footer { flex-direction: column; gap: 0.7rem; padding: 0.9rem 1rem 1.2rem; text-align: center }
   .caption { flex: none }
   .prompt { display: none }
-  #button { position: sticky; bottom: 0.6rem; width: 100%; height: 5rem; margin-top: auto }
+  #button { width: 100%; height: 5rem; margin-top: auto }
+}
+
+/* The button stays there when a board makes the page scroll, and a speech fits above it. */
+@media (max-width: 56rem) and (min-height: 30rem) and (orientation: portrait) {
+  canvas { max-width: 80dvh; margin-inline: auto }
+  footer { --button-height: min(5rem, 11dvh); padding-bottom: calc(var(--button-height) + 1.9rem) }
+  .caption { font-size: clamp(0.8rem, 2.4dvh, 1em) }
+  #button { position: fixed; bottom: 1.2rem; width: calc(100% - 2rem); height: var(--button-height) }
 }
 
 /* In a short window the bars shrink, to leave the height to the picture. */
@@ -188,4 +196,12 @@ mark { padding: 0; background: none; color: var(--water) }
   .tally dd { font-size: 1.1rem }
   .caption { line-height: 1.2 }
   #button { width: 10rem; height: 2.6rem; font-size: 1rem }
+}
+
+/* If it's narrow as well, the caption gets a row of its own there too. */
+@media (max-height: 38rem) and (35.01rem <= width <= 48rem) and (orientation: landscape) {
+  .stage { width: min(100%, 200dvh - 16rem) }
+  .board { left: 2%; width: 82%; font-size: 1.9cqw }
+  footer { flex-wrap: wrap; justify-content: space-between; row-gap: 0; height: 5.5rem }
+  .caption { flex: 100%; order: 1; height: 2.4em }
 }
