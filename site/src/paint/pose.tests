@@ -67,3 +67,11 @@ test "a trembling cup rocks both ways, far enough to see, in each sixth of a sec
     expect sixth.any(tilt => tilt > 0.08) and sixth.any(tilt => tilt < -0.08)
   }
 }
+
+test "the potter's cup, which he lowers at tick 50, trembles while the jury comes down" {
+  var sitting = Sitting(:figs)
+  sitting.summon()
+  for _ in 0..100 { sitting.tick(false) }
+  potter = Pose(sitting, 1)
+  expect potter.descent == 1.0 and potter.is_cup_open and potter.cup_tilt != 0.0
+}
