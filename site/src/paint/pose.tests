@@ -47,6 +47,21 @@ test "a gold cup trembles just when a drop that's asked for now would find it lo
   }
 }
 
+test "from the summons to the verdict, a gold cup that it's too late to pour for is never still" {
+  var sitting = Sitting(Trial.all[each(0..Trial.all.size)])
+  flight = landing_of_next_drop(sitting.hearing)
+  sitting.summon()
+  while sitting.phase != :verdict {
+    before = copy sitting
+    sitting.tick(sitting.hearing.clock % 100 < 70)
+    for seat, shade in sitting.hearing.jury {
+      (was, now) = (Pose(before, seat), Pose(sitting, seat))
+      is_too_late = not shade.is_cup_raised(before.hearing.clock + flight)
+      if was.is_cup_open and now.is_cup_open and is_too_late { expect now.cup_tilt != was.cup_tilt }
+    }
+  }
+}
+
 fn landing_of_next_drop(take hearing: Hearing) -> Int {
   while hearing.fates.is_empty() { hearing.tick(true) }
 
