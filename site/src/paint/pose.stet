@@ -44,7 +44,7 @@ pub fn Pose.new(sitting: Sitting, seat: Int) -> Pose {
     scale: mix(signs.portrait_scale, 1.0, descent),
     descent,
     cup: held_at.toward(if mind == :won { cup_at_lips } else { lowered_cup }, reaction),
-    cup_tilt: tilt(shade, clock, mind, reaction),
+    cup_tilt: tilt(mind, shade.is_tiring(clock), sitting.ticks_in_phase, reaction),
     is_cup_open: mind == :undecided and shade.is_cup_raised(clock),
   }
 }
@@ -66,10 +66,11 @@ fn lift(shade: Shade, clock: Int) -> F64 {
   1.0 - min(falling, rising).clamp(0.0, 1.0)
 }
 
-// A cup trembles once it's too late to pour for it, and is tipped back to be drunk.
-fn tilt(shade: Shade, clock: Int, mind: Mind, reaction: F64) -> F64 {
+// A cup trembles once it's too late to pour for it, and is tipped back to be drunk. `ticks` isn't
+// the hearing's clock, since that stands still while the jury comes down.
+fn tilt(mind: Mind, is_tiring: Bool, ticks: Int, reaction: F64) -> F64 {
   match mind {
-    :undecided if shade.is_tiring(clock) => (F64(clock) * 0.7).sin() * 0.1
+    :undecided if is_tiring => (F64(ticks) * 0.7).sin() * 0.1
     :won => -0.4 * reaction
     else => 0.0
   }
