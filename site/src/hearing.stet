@@ -114,6 +114,9 @@ pub fn Hearing.tick(edit self, is_held: Bool) {
 
   claim if old @water() > 0 and not @minds().has(:undecided) { @water() == old @water() - 1 }
 
+  // A drop's flight is timed from the tick on which it left, and that's never changed.
+  claim @poured_at == old @poured_at or @poured_at == old @poured_at + [@clock]
+
   // A drop stays where it ended.
   claim @fates.starts_with(old @fates)
 
