@@ -23,15 +23,15 @@ const timings: List<Timing> = Trial.all.map(trial => plan(trial.jury(), trial.cu
 
 pub fn winning_timing(trial: Trial) -> Timing { timings[Int(trial)] }
 
-const trials_won: List<Trial> = Trial.all.filter(trial => wins(trial, winning_timing(trial)))
+const rehearsals: List<Hearing> = Trial.all.map(trial => play(trial, winning_timing(trial)))
 
-pub proof fn every_trial_has_a_winning_timing(trial: Trial) { claim trials_won.has(trial) }
-
-fn wins(trial: Trial, timing: Timing) -> Bool {
-  claim if result { 2 * play(trial, timing).votes() > trial.jury().size }
-
-  hearing = play(trial, timing)
-  hearing.is_over() and hearing.has_majority()
+// A Hearing's own claims tie its votes to the times when its drops were poured, so one that's been
+// won is itself the evidence, whatever made it.
+pub proof fn every_trial_has_a_winning_timing(trial: Trial) {
+  spec heard = rehearsals[Int(trial)]
+  claim heard.jury == trial.jury() and heard.cupful == trial.cupful
+  claim heard.is_over()
+  claim 2 * heard.votes() > trial.jury().size
 }
 
 // Follows the timing, and then leaves long enough for a whole jar to run out.

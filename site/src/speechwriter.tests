@@ -11,6 +11,11 @@ test "holding the button down from the very first tick loses" {
   expect hearing.is_over() and not hearing.has_majority()
 }
 
+fn wins(trial: Trial, timing: Timing) -> Bool {
+  hearing = play(trial, timing)
+  hearing.is_over() and hearing.has_majority()
+}
+
 fn unbroken_hold(from: Int) -> Timing { Timing { holds: [Hold { from, to: from + jarful }] } }
 
 // README.md gives these figures, so change it too if a jury is tuned.
