@@ -40,6 +40,11 @@ pub fn Record.standing(self, trial: Trial) -> Standing {
 }
 
 pub fn Record.first_open(self) -> Trial? {
+  claim if result is some(first) { @standing(first) == :open }
+  claim every trial: Trial {
+    if @standing(trial) == :open { result is some(first) and Int(first) <= Int(trial) }
+  }
+
   Trial.all.first_where(trial => @standing(trial) == :open)
 }
 
