@@ -63,6 +63,10 @@ class Tab:
 
         wait_until(click, "the jury wasn't called")
 
+    def is_spout_open(self):
+        self.wait_for_frames(2)
+        return self.run("document.querySelector('#button').ariaPressed") == "true"
+
 
 def wait_until(condition, complaint):
     deadline = time.monotonic() + 120

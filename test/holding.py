@@ -25,11 +25,6 @@ class Hands:
                           buttons=buttons, clickCount=1)
 
 
-def is_spout_open(tab):
-    tab.wait_for_frames(2)
-    return tab.run("document.querySelector('#button').ariaPressed") == "true"
-
-
 with open_court("--window-size=1280,800") as tab:
     tab.call_jury()
     tab.stop_the_clock()
@@ -44,4 +39,4 @@ with open_court("--window-size=1280,800") as tab:
         elif control in KEYS or "right" not in hands.down:
             speaking.add(control)
 
-        assert is_spout_open(tab) == bool(speaking), f"after {control}, with {hands.down} down"
+        assert tab.is_spout_open() == bool(speaking), f"after {control}, with {hands.down} down"
