@@ -14,8 +14,29 @@ can be played in any order, and the browser keeps your best vote in each. A unan
     stet run --watch    # serves the page
     stet prove
     stet test           # the page tests need Chromium
+    stet test --scripts # also drives the built site from test/, which needs Python 3.10
 
 It's written in Stet, whose pages are experimental. It has been tried only in Chromium.
+
+## Open questions
+
+The spec doesn't settle these, and the claims allow what's built. The figures in the first three were
+measured by hand.
+
+1. **Should a shade leave once its cup can no longer be filled?** It now stays, and counts as "In reach",
+   while even one drop can get to it. So a player can wait for a vote that can't be won, and a trial can
+   be hopeless for up to 3.5 seconds of water before it's called lost. The shade could be passed over as
+   soon as too little water is left for it, which would move the gold post.
+2. **Who should get a drop that two cups are under?** The earlier seat does, which is the farther shade,
+   even if its cup can't be filled. With the winning timing's presses up to 0.3 seconds off, that cost
+   trial VI a vote in 18 of 500 tries and the verdict in 3. A yes to the first question would end it.
+3. **Is a long wait at the gold post all right?** A cup can take 37 seconds to come back there. The proof
+   only rules out a wait of over 112 minutes in trial I, so it wouldn't stop a badly tuned jury.
+4. **Should one unbroken hold ever win?** It can in trials I, II and IV, as counted below. The juries
+   could be tuned so that every trial takes a pause.
+5. **Should the picture do all that the red button does?** It calls the jury and speaks, but does nothing
+   after a verdict or during "Show me", and a board that covers it takes no presses. That keeps a late
+   tap from sweeping a verdict away.
 
 ## The rules that it keeps
 
@@ -23,8 +44,8 @@ These are proved, however the button is worked. Like any claim, they cover calls
 
 - **The stream's reach depends only on the water left,** and less water never reaches farther. Each
   drop is caught or missed at that reach, whenever it was poured.
-- **Every drop ends in one cup or on the floor,** and stays there. None stays in the air past its
-  flight. A drop is caught only by a raised cup that's under it, and spilled only if no such cup has room.
+- **Every drop ends in one cup or on the floor,** and stays there. Each comes down 0.9 seconds after
+  it left. A drop is caught only by a raised cup that's under it, and spilled only if no such cup has room.
 - **A cupful wins a vote,** which is never taken back.
 - **Whoever is passed over is out of reach forever.** A shade without a cupful is passed over just when
   no drop in the jar or the air flies far enough. Its cup always comes back, raised, to the near end of
@@ -35,10 +56,10 @@ These are proved, however the button is worked. Like any claim, they cover calls
   floor add up to the jar, and no vote changes after that.
 - **Winning takes more votes for you than against.** A trial is called lost just when half of the jury
   or more are passed over. So it's never called lost when you've won, or won after it was called lost.
-- **"Show me" never saves to the record,** and holding the button adds no water to it. Adding a vote to
-  the record never lowers your best, or changes another trial's.
+- **"Show me" never saves to the record,** and the button doesn't work the spout during it. Adding a vote
+  to the record never lowers your best, or changes another trial's.
 - **Every trial has a timing that wins a majority.** The build finds one for each trial and plays it
-  through the real rules, and the proof rests on that result.
+  through the real rules, and the proof checks that each hearing had its trial's jury, and was won.
 
 These are proved as far as a number or a yes or no. That the page draws them is only tested.
 
@@ -47,10 +68,12 @@ These are proved as far as a number or a yes or no. That the page draws them is 
   the post are just those that fly far enough for that shade.
 - The water left is rounded up, so it reads 0.0 only when the jar is dry.
 - A trial is marked as won just when your best vote is a majority, and starred when it's unanimous.
+- The trial to open the page at is the first that isn't won, if there is one.
 
 This is where the proofs stop.
 
-- They take each shade's walk, and the times when its cup is up, as they're defined. Those are tested.
+- They take each shade's walk, and the times when its cup is up, as they're defined. Those are tested,
+  and so is which of two cups gets a drop that both are under.
 - They're in ticks, and start from whether the button is held. Turning frames into ticks and presses
   into a hold is tested, except that a right click is proved never to start one.
 - For the record, they show that only `save_votes` and the mute button write to storage, and that
@@ -62,9 +85,13 @@ This is where the proofs stop.
 These are only tested too.
 
 - A second of speech is a second of water at 4, 10, 25 and 125 frames a second. A frame that stalls for
-  a second costs about a quarter of a second of water.
-- The spout stops when the window loses the focus, the tab is hidden or a touch is interrupted. In the
-  tests a hidden tab also loses the focus, so hiding alone isn't tested.
+  a second costs about a quarter of a second of water. The button is read once a frame, so a press
+  counts in whole frames.
+- The spout is open until the last key, finger or left mouse button lets go. A left press that's made
+  while the right button is down doesn't count.
+- The spout stops when the window loses the focus, the tab is hidden, a touch is interrupted, the
+  browser's menu opens or Command is pressed. Those tests have no real menu, and no Mac.
+- A press on a control that doesn't end in a click leaves Space and Enter working the spout.
 - A trial on the page plays out as the bare rules do, so a winning timing wins there too.
 - Each winning timing wins every vote, and has no press or pause under a quarter of a second. With each
   press up to a tenth of a second early or late, but just as long, it lost 4 of 500 tries in trial III,
@@ -73,15 +100,16 @@ These are only tested too.
   later can win: of the 600 ticks in the first ten seconds, 72 are winning starts in trial I, 94 in II,
   17 in IV, and none in the others.
 - The picture agrees with the rules: the arc, the cups and their trembling, the gold post, the jar's
-  level, the puddles and the signs.
-- The button, the figures, the captions, the verdicts, saving from two tabs at once, and the layout on
-  a phone.
+  level, the puddles and the signs. It all comes back after the browser resets its graphics.
+- The button, the figures, the captions, the verdicts, and saving from two tabs at once.
+- The picture, the button and the caption fit in 84 windows, from 320 by 568 either way up. On an upright
+  phone a board may have to be scrolled, and in a smaller window so may the picture.
 
 Which tunes are played is tested, but nobody has listened to them. The game needs sight.
 
 ## The code
 
-It's all in site/src.
+It's all in site/src. The scripts in test/ cover what Stet's page tests have no step for.
 
 | Files | What they have |
 |-|-|
