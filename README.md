@@ -6,7 +6,7 @@ draining jar, and your words reach them only as water.
 **Hold** Space, Enter, the red button or the picture to speak. A shade who catches a cupful remembers
 you, and votes for you. **Let go** to wait, which costs nothing. The × marks where the next drop would
 come down, about a second later. Only a gold cup catches, and it trembles before it's lowered. The gold
-post marks the last place where you can reach the farthest shade who's left.
+post marks where its shade has to start catching every drop.
 
 "Show me" has Lysias the speechwriter play a winning timing, which doesn't count as yours. The trials
 can be played in any order, and the browser keeps your best vote in each. A unanimous jury earns a star.
@@ -18,25 +18,17 @@ can be played in any order, and the browser keeps your best vote in each. A unan
 
 It's written in Stet, whose pages are experimental. It has been tried only in Chromium.
 
-## Open questions
+## How a trial goes
 
-The spec doesn't settle these, and the claims allow what's built. The figures in the first three were
-measured by hand.
-
-1. **Should a shade leave once its cup can no longer be filled?** It now stays, and counts as "In reach",
-   while even one drop can get to it. So a player can wait for a vote that can't be won, and a trial can
-   be hopeless for up to 3.5 seconds of water before it's called lost. The shade could be passed over as
-   soon as too little water is left for it, which would move the gold post.
-2. **Who should get a drop that two cups are under?** The earlier seat does, which is the farther shade,
-   even if its cup can't be filled. With the winning timing's presses up to 0.3 seconds off, that cost
-   trial VI a vote in 18 of 500 tries and the verdict in 3. A yes to the first question would end it.
-3. **Is a long wait at the gold post all right?** A cup can take 37 seconds to come back there. The proof
-   only rules out a wait of over 112 minutes in trial I, so it wouldn't stop a badly tuned jury.
-4. **Should one unbroken hold ever win?** It can in trials I, II and IV, as counted below. The juries
-   could be tuned so that every trial takes a pause.
-5. **Should the picture do all that the red button does?** It calls the jury and speaks, but does nothing
-   after a verdict or during "Show me", and a board that covers it takes no presses. That keeps a late
-   tap from sweeping a verdict away.
+- **A shade leaves as soon as its cup can't be filled.** That's when the drops in its cup, and those in
+  the jar or the air that fly far enough for it, come to less than a cupful. Each shade is judged alone.
+- **A shade who is passed over catches nothing,** and keeps what it has. Of two undecided shades under
+  one drop, the farther gets it. The farther is the one whose beat stops farther from the jar.
+- **The gold post** belongs to the undecided shade with the fewest drops to spare, or the farther in a
+  tie. It stands where the first drop that this shade can't afford to miss would come down.
+- **No wait is over 15 seconds.** Wherever a drop could reach a cup, it's raised there at least that often.
+- **Every trial takes a pause.** One unbroken hold that begins in the first ten seconds loses.
+- **The picture takes no press** after a verdict or during "Show me", and nor does a board that covers it.
 
 ## The rules that it keeps
 
