@@ -115,3 +115,11 @@ test "other keys, and the browser's shortcuts, spend no water" {
     expect water(tab) == "20.0s"
   }
 }
+
+test "a right click on the picture leaves the charge up, and a left click calls the jury" {
+  tab = open_court()
+  tab.right_click(css("canvas"))
+  expect tab.texts(css("#button")) == ["Call the jury"]
+  tab.click(css("canvas"))
+  expect tab.texts(css("#button")) == ["Hold to speak"]
+}
