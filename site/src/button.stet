@@ -4,8 +4,8 @@ import ./court
 import ./sound
 
 pub fn on_pointer_down(event: PointerEvent) {
-  // A right click may open a menu, and then its end would never be heard.
-  claim if event.button != 0 { court.hold never called }
+  // Only a mouse's main button counts. Another may open a menu, and its end would never be heard.
+  claim if event.button != 0 { court.hold never called and court.proceed never called }
 
   if event.button == 0 { court.hold(:pointer(event.id)) }
 }

@@ -35,6 +35,10 @@ fn animate(canvas: HTMLCanvasElement) {
 }
 
 pub view Stage() {
+  // So that function's claims cover every press on the picture.
+  claim never uses court.hold except [button.on_pointer_down]
+  claim never uses court.proceed except [button.on_pointer_down]
+
   <canvas
     key={((@sharpness * 2.0).to_int_clamped(), @resets)}
     width={(width * @sharpness).to_int_clamped()}
