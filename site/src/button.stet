@@ -7,7 +7,8 @@ pub fn on_pointer_down(event: PointerEvent) {
   // Only a mouse's main button counts. Another may open a menu, and its end would never be heard.
   claim if event.button != 0 { court.hold never called and court.proceed never called }
 
-  if event.button == 0 { court.hold(:pointer(event.id)) }
+  if event.button != 0 { return }
+  if court.phase == :charge { court.proceed() } else { court.hold(:pointer(event.id)) }
 }
 
 pub fn on_key_down(event: KeyEvent) {

@@ -35,7 +35,7 @@ fn animate(canvas: HTMLCanvasElement) {
 }
 
 pub view Stage() {
-  // So that function's claims cover every press on the picture.
+  // Every press on the picture goes through the one function that asks which button it was.
   claim never uses court.hold except [button.on_pointer_down]
   claim never uses court.proceed except [button.on_pointer_down]
 
@@ -45,9 +45,7 @@ pub view Stage() {
     height={(height * @sharpness).to_int_clamped()}
     role="img"
     aria-label="A street in Athens at night, painted on peeling boards"
-    on.pointerdown={
-      if court.phase == :charge { court.proceed() } else { button.on_pointer_down(event) }
-    }
+    on.pointerdown={button.on_pointer_down(event)}
     on.contextmenu.prevent={}
     on.mount={await animate(element)}
   ></canvas>
