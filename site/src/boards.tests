@@ -55,3 +55,16 @@ test "winning the last trial ends the night, and another can begin" {
   tab.click("Another night")
   expect tab.texts(css("h2")) == ["The Sacred Figs"]
 }
+
+test "a double click on Next charge leaves the charge up, until a click a second later" {
+  set_time_limit(120s)
+  target = each(css("canvas"), css("#button"))
+  tab = open_court()
+  win(tab, :figs)
+  tab.double_click("Next charge")
+  tab.right_click(css("canvas"))
+  expect tab.texts(css("h2, #button")) == ["The Plucked Man", "Call the jury"]
+  wait(1s)
+  tab.click(target)
+  expect tab.texts(css("h2, #button")) == ["Hold to speak"]
+}
