@@ -1,5 +1,6 @@
-import test_tabs { css, wait }
+import test_tabs { BrowserTab, css, wait }
 import ./playing { call_jury, figures, open_court, win }
+import ./trials { Trial }
 
 with test_tabs
 
@@ -66,5 +67,43 @@ test "a double click on Next charge leaves the charge up, until a click a second
   expect tab.texts(css("h2, #button")) == ["The Plucked Man", "Call the jury"]
   wait(1s)
   tab.click(target)
+  expect tab.texts(css("h2, #button")) == ["Hold to speak"]
+}
+
+// A new board can move the button, so the second half of a double press may land on the picture.
+type Press = click | tap | space | enter | click_picture | tap_picture
+
+fn Press.make(self, tab: BrowserTab) {
+  match self {
+    :click => tab.click(css("#button"))
+    :tap => tab.tap(css("#button"))
+    :space | :enter => tab.press(@name)
+    :click_picture => tab.click(css("canvas"))
+    :tap_picture => tab.tap(css("canvas"))
+  }
+}
+
+test "no press takes a charge down within half a second of the press that put it up" {
+  set_time_limit(240s)
+  (trial, first, charge) = each(
+    (Trial.living, Press.click, "The Sacred Figs"),
+    (Trial.figs, Press.tap, "The Plucked Man"),
+    (Trial.stump, Press.space, "The Stone Noses"),
+  )
+  tab = open_court()
+  tab.click("{trial.numeral}, {trial.title}, not yet won")
+  win(tab, trial)
+  first.make(tab)
+  for gap in [0ms, 100ms, 150ms, 250ms] {
+    wait(gap)
+    for second in Press.all {
+      second.make(tab)
+      expect tab.texts(css("h2, #button")) == [charge, "Call the jury"]
+    }
+  }
+
+  // Those presses didn't make the wait any longer.
+  wait(500ms)
+  first.make(tab)
   expect tab.texts(css("h2, #button")) == ["Hold to speak"]
 }
