@@ -49,15 +49,27 @@ pub live step: Step? = match @phase {
 pub fn proceed() {
   next = @step else return
   match next {
-    :summon => @sitting.summon()
+    :summon => if not outlast_double_press.running { @sitting.summon() }
     :take_over | :retry => start_over(:player)
-    :next_trial | :begin_again => open(@trial.next() else Trial.figs)
+    :next_trial | :begin_again => {
+      open(@trial.next() else Trial.figs)
+      outlast_double_press()
+    }
   }
+}
+
+// The button that puts a charge up is also the one that takes it down. This goes by the time, since
+// the browser's count of clicks leaves out keys, and presses on the picture.
+action outlast_double_press() {
+  restart if running
+
+  await sleep(750ms)
 }
 
 pub fn open(chosen: Trial, speaker: Speaker = :player) {
   @sitting = Sitting(chosen, speaker: speaker)
   release_all()
+  outlast_double_press.stop()
 }
 
 pub fn start_over(speaker: Speaker) {
