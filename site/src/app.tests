@@ -29,6 +29,18 @@ test "on a small phone that's on its side, the instructions aren't cut off" {
   expect not tab.bounding_box(css(".caption")).overlaps(tab.bounding_box(css("canvas")))
 }
 
+test "in a window of 600 by 360, the title isn't a smudge" {
+  tab = open_court()
+  tab.resize(600, 360)
+  expect not is_title_a_smudge(tab)
+}
+
+// At 150 pixels wide, its letters are 10 tall.
+fn is_title_a_smudge(tab: BrowserTab) -> Bool {
+  title = css("h1 svg")
+  tab.is_visible(title) and tab.bounding_box(title).width < 150.0
+}
+
 // These are the sizes of phones and laptops, and those on each side of the style sheet's breaks.
 const widths = [320, 390, 568, 667, 768, 769, 896, 897, 992, 993, 1280]
 const heights = [320, 375, 568, 608, 609, 664, 900, 1180]
