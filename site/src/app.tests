@@ -1,4 +1,4 @@
-import test_tabs { BoundingBox, BrowserTab, css, wait }
+import test_tabs { BoundingBox, BrowserTab, css, role, wait }
 import ./playing { call_jury, open_court }
 
 with test_tabs
@@ -33,6 +33,22 @@ test "in a window of 600 by 360, the title isn't a smudge" {
   tab = open_court()
   tab.resize(600, 360)
   expect not is_title_a_smudge(tab)
+}
+
+test "in any window the title can be read or isn't drawn, and it's drawn where there's room" {
+  set_time_limit(240s)
+  tab = open_court()
+  var smudged = List<(Int, Int)>()
+  for width in 120..=1280 by 20 {
+    for height in [320, 609, 900] {
+      tab.resize(width, height)
+      if is_title_a_smudge(tab) { smudged.push((width, height)) }
+      if 320 <= width <= 560 or width >= 840 { expect tab.is_visible(css("h1 svg")) }
+      expect tab.count(role(:heading, "Water for the Jury")) == 1
+    }
+  }
+
+  expect smudged == []
 }
 
 // At 150 pixels wide, its letters are 10 tall.
