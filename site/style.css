@@ -34,8 +34,13 @@ main {
 }
 
 header { display: flex; align-items: center; gap: 0.5rem 1rem; min-height: 3.5rem; padding: 0 1rem }
-h1 { margin: 0 auto 0 0; color: var(--ochre); font-size: 1.9rem }
+h1 { flex: 1; margin: 0; color: var(--ochre); font-size: 1.9rem; container: title / inline-size }
 .lettering { display: block; max-width: 100%; height: 1em; fill: currentColor }
+
+/* The title gets the room that the docket leaves, and isn't drawn if that's too little to read it in. */
+@container title (width < 10rem) {
+  .lettering { display: none }
+}
 
 .docket, nav { display: flex; align-items: center; gap: 0.3rem }
 nav { margin-inline-end: 0.6rem }
@@ -164,7 +169,8 @@ mark { padding: 0; background: none; color: var(--water) }
 @media (max-width: 56rem) and (orientation: portrait), (max-width: 35rem) {
   main { grid-template-rows: auto auto 1fr }
   header { flex-direction: column; padding: 0.7rem 0.5rem 0.4rem }
-  h1 { margin: 0; font-size: 1.6rem }
+  h1 { flex: none; width: 100%; font-size: 1.6rem }
+  h1 .lettering { margin-inline: auto }
   .docket { flex-wrap: wrap; justify-content: center }
   nav { margin: 0 }
   .stage .board { position: static; width: auto; margin: 0.9rem 0.7rem 0; padding-inline: 1.6em; font-size: 0.9rem; translate: none }
