@@ -1,6 +1,6 @@
 // One trial in progress. This is the whole game, without a picture: call `tick` sixty times a
 // second, and say whether the button is held.
-import ./jar { Water, flight_ticks, jarful, reach, reach_of_drop }
+import ./jar { Water, drops_that_reach, flight_ticks, jarful, reach, reach_of_drop }
 import ./shade { Shade, cup_radius }
 
 // Where a drop ended. A seat is a juror's place in the jury.
@@ -30,13 +30,14 @@ pub type Hearing {
   claim every drops in @cups { 0 <= drops <= @cupful }
   claim every drop in 0..@fates.size { @poured_at[drop] + flight_ticks <= @clock }
   // A drop comes down at the reach of the water that it left, whenever and however it was poured.
-  // It's in a cup that was raised there, or on the floor because no cup with room was.
+  // It's in a cup that was raised there, or on the floor because no undecided shade's was.
   claim every drop in 0..@fates.size {
     every seat in 0..@jury.size {
       was_under = @jury[seat].is_under(reach(jarful - drop), @poured_at[drop] + flight_ticks)
       match @fates[drop] {
         :cup(catcher) => catcher != seat or was_under
-        :floor => not was_under or @cups[seat] == @cupful
+        :floor =>
+          not was_under or mind_of(@jury[seat], @cups[seat], @cupful, @fates.size) != :undecided
       }
     }
   }
@@ -87,18 +88,30 @@ pub fn Hearing.is_over(self) -> Bool {
   @fates.size == jarful
 }
 
-// A shade is passed over once no drop that's left can come down anywhere on its beat.
+// A shade is passed over as soon as its cup can't be filled, even with every drop that could get to
+// it. The drops that haven't come down are those in the jar and the air.
 pub fn Hearing.mind(self, seat: Int) -> Mind {
-  claim (result == :won) == (@fates.count(fate => fate == :cup(seat)) >= @cupful)
-  claim if result != :won {
-    (result == :undecided) == any drop in @fates.size..jarful {
-      reach(jarful - drop) + cup_radius >= @jury[seat].nearest
-    }
-  }
+  spec caught = @fates.count(fate => fate == :cup(seat))
+  claim (result == :won) == (caught >= @cupful)
+  claim (result == :passed_over) == (caught + drops_left_for(@jury[seat], @fates.size) < @cupful)
 
-  if @cups[seat] == @cupful { return :won }
-  is_too_far = reach_of_drop(@fates.size) < @jury[seat].nearest - cup_radius
-  if is_too_far or @is_over() { :passed_over } else { :undecided }
+  mind_of(@jury[seat], @cups[seat], @cupful, @fates.size)
+}
+
+pub spec fn drops_left_for(shade: Shade, drops_down: Water) -> Int {
+  range_list(drops_down, jarful).count(drop => reach(jarful - drop) + cup_radius >= shade.nearest)
+}
+
+pub fn mind_of(shade: Shade, caught: Int, cupful: Int, drops_down: Water) -> Mind {
+  if caught >= cupful { return :won }
+  if drops_to_spare(shade, cupful - caught, drops_down) < 0 { :passed_over } else { :undecided }
+}
+
+// How many more drops a shade can miss, and still catch as many as it needs.
+fn drops_to_spare(shade: Shade, needed: Int, drops_down: Water) -> Int {
+  claim result == drops_left_for(shade, drops_down) - needed
+
+  max(drops_that_reach(shade.nearest - cup_radius) - drops_down, 0) - needed
 }
 
 pub fn Hearing.minds(self) -> List<Mind> { List.filled_by(@jury.size, seat => @mind(seat)) }
@@ -119,6 +132,16 @@ pub fn Hearing.tick(edit self, is_held: Bool) {
 
   // A drop stays where it ended.
   claim @fates.starts_with(old @fates)
+
+  // It goes to the first undecided shade who's under it, and is spilled only if there's none.
+  claim if @fates.get(old @fates.size) is some(fate) {
+    every seat, shade in @jury {
+      if (old self).mind(seat) == :undecided
+          and shade.is_under(reach(jarful - old @fates.size), @clock) {
+        fate is :cup(catcher) and catcher <= seat
+      }
+    }
+  }
 
   // A vote is never taken back, and whoever is passed over is out of reach forever.
   claim every seat in 0..@jury.size {
@@ -150,7 +173,7 @@ fn Hearing.pass_time(edit self) {
   drop = @fates.size
   if @poured_at.get(drop) != @clock - flight_ticks { return }
 
-  fate = fate_at(reach_of_drop(drop), @clock, @jury, @cups, @cupful)
+  fate = fate_at(drop, @clock, @jury, @cups, @cupful)
   @fates.push(fate)
   match fate {
     :cup(seat) => @cups[seat] += 1
@@ -158,18 +181,23 @@ fn Hearing.pass_time(edit self) {
   }
 }
 
-// A drop goes into a raised cup that's under it and has room, and is spilled only if there's none.
-pub fn fate_at(spot: Int, clock: Int, jury: [Shade], cups: [Int], cupful: Int) -> Fate {
+// A drop goes to the first undecided shade whose raised cup is under it. A jury is seated from the
+// farthest to the nearest.
+pub fn fate_at(drop: Water, clock: Int, jury: [Shade], cups: [Int], cupful: Int) -> Fate {
   require cups.size == jury.size
   claim match result {
-    :cup(seat) => 0 <= seat < jury.size and cups[seat] < cupful and jury[seat].is_under(spot, clock)
-    :floor => every seat in 0..jury.size {
-      cups[seat] >= cupful or not jury[seat].is_under(spot, clock)
+    :cup(seat) => 0 <= seat < jury.size
+      and mind_of(jury[seat], cups[seat], cupful, drop) == :undecided
+      and jury[seat].is_under(reach_of_drop(drop), clock)
+    :floor => every seat, shade in jury {
+      mind_of(shade, cups[seat], cupful, drop) != :undecided
+        or not shade.is_under(reach_of_drop(drop), clock)
     }
   }
 
   for seat, shade in jury {
-    if cups[seat] < cupful and shade.is_under(spot, clock) { return :cup(seat) }
+    is_undecided = mind_of(shade, cups[seat], cupful, drop) == :undecided
+    if is_undecided and shade.is_under(reach_of_drop(drop), clock) { return :cup(seat) }
   }
 
   :floor

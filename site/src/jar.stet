@@ -17,6 +17,14 @@ pub fn reach(water: Water) -> Int { 16 + water * 3 / 4 }
 // How far a drop flies. Drops are numbered from 0, in the order in which they leave the jar.
 pub fn reach_of_drop(number: Water) -> Int { reach(jarful - number) }
 
+// How many of the jar's drops fly at least this far. They're the first to leave it.
+pub fn drops_that_reach(distance: Int) -> Water {
+  claim every number in 0..jarful { (number < result) == (reach(jarful - number) >= distance) }
+
+  least_water = ((distance - reach(0)) * 4).ceil_div(3)
+  (jarful + 1 - least_water).clamp(0, jarful)
+}
+
 pub proof fn less_water_never_reaches_farther(less: Water, more: Water) {
   claim if less <= more { reach(less) <= reach(more) }
   claim if less + 2 <= more { reach(less) < reach(more) }

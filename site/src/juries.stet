@@ -4,7 +4,7 @@ import ./shade { Shade }
 import ./trades { Trade }
 
 // `beat` is the nearest and the farthest distance, and `cup` the ticks raised and lowered.
-fn juror(trade: Trade, beat: (Int, Int), lap: Int, cup: (Int, Int), head_start: Int) -> Shade {
+pub fn juror(trade: Trade, beat: (Int, Int), lap: Int, cup: (Int, Int), head_start: Int) -> Shade {
   Shade { trade, nearest: beat.0, farthest: beat.1, lap, raised: cup.0, lowered: cup.1, head_start }
 }
 

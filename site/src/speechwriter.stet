@@ -1,8 +1,8 @@
 // Finds a winning timing for each trial. The search runs when the page is built, and isn't trusted:
 // its answer is played through a real hearing, and `stet prove` fails unless that wins.
-import ./hearing { Hearing, fate_at }
+import ./hearing { Hearing, fate_at, mind_of }
 import ./jar { flight_ticks, jarful, reach_of_drop, ticks_per_second }
-import ./shade { Shade, cup_radius }
+import ./shade { Shade }
 import ./trials { Trial }
 
 // No press or pause is shorter than this, so that a hand could follow the timing.
@@ -47,7 +47,7 @@ fn play(trial: Trial, timing: Timing) -> Hearing {
 fn plan(jury: [Shade], cupful: Int) -> Timing {
   var timing = Timing {}, cups = List.filled(jury.size, 0), clock = 0
   for drop in 0..jarful by breath {
-    if is_worth_waiting(reach_of_drop(drop), jury, cups, cupful) {
+    if is_worth_waiting(drop, jury, cups, cupful) {
       clock += wait_for_cup(drop, clock, jury, cups, cupful)
     }
 
@@ -59,9 +59,10 @@ fn plan(jury: [Shade], cupful: Int) -> Timing {
   timing
 }
 
-fn is_worth_waiting(spot: Int, jury: [Shade], cups: [Int], cupful: Int) -> Bool {
+fn is_worth_waiting(drop: Int, jury: [Shade], cups: [Int], cupful: Int) -> Bool {
   for seat, shade in jury {
-    if cups[seat] < cupful and shade.nearest - cup_radius <= spot <= shade.farthest { return true }
+    is_undecided = mind_of(shade, cups[seat], cupful, drop) == :undecided
+    if is_undecided and reach_of_drop(drop) <= shade.farthest { return true }
   }
 
   false
@@ -89,9 +90,7 @@ fn after_breath(
   for step in 0..breath {
     // A drop that's asked for on one tick leaves on the next.
     landing = clock + step + 1 + flight_ticks
-    if fate_at(reach_of_drop(drop + step), landing, jury, cups, cupful) is :cup(seat) {
-      cups[seat] += 1
-    }
+    if fate_at(drop + step, landing, jury, cups, cupful) is :cup(seat) { cups[seat] += 1 }
   }
 
   cups

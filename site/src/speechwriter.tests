@@ -1,4 +1,5 @@
 import random
+import ./shade { cup_radius }
 
 test "the speechwriter wins every vote in every trial" {
   trial = Trial.all[each(0..Trial.all.size)]

@@ -22,11 +22,11 @@ test "the caption says when a majority has gone out of reach" with test_tabs {
   call_jury(tab)
   tab.key_down("space")
 
-  // The second of the three is passed when drop 929 comes down, which is after 16.4 seconds.
-  wait(16.3s)
-  expect not tab.has_text(css(".caption"), "too many to win")
-  wait(200ms)
-  expect tab.has_text(css(".caption"), "too many to win")
+  // The second of the three is passed when the 722nd drop is down, after 12.93 seconds.
+  wait(12.9s)
+  expect not tab.has_text(css(".caption"), "too many to win") and figures(tab)[2] == "2"
+  wait(100ms)
+  expect tab.has_text(css(".caption"), "too many to win") and figures(tab)[2] == "1"
 }
 
 test "a player who needs one more vote, and can get it, isn't told to give up" with test_tabs {
