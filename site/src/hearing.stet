@@ -98,6 +98,12 @@ pub fn Hearing.mind(self, seat: Int) -> Mind {
   mind_of(@jury[seat], @cups[seat], @cupful, @fates.size)
 }
 
+pub fn Hearing.spare(self, seat: Int) -> Int {
+  claim result == @cups[seat] + drops_left_for(@jury[seat], @fates.size) - @cupful
+
+  drops_to_spare(@jury[seat], @cupful - @cups[seat], @fates.size)
+}
+
 pub spec fn drops_left_for(shade: Shade, drops_down: Water) -> Int {
   range_list(drops_down, jarful).count(drop => reach(jarful - drop) + cup_radius >= shade.nearest)
 }

@@ -2,7 +2,7 @@ import ./juries { juror }
 import ./trials { Trial }
 
 // A shade who stands still, with a cup that's up for the first `raised` ticks.
-fn statue(distance: Int, raised: Int = 5000) -> Shade {
+pub fn statue(distance: Int, raised: Int = 5000) -> Shade {
   Shade {
     trade: :potter,
     nearest: distance,

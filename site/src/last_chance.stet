@@ -1,29 +1,34 @@
 // Where the gold post goes.
-import ./hearing { Hearing, Mind }
-import ./jar { jarful, reach }
-import ./shade { Shade, cup_radius }
+import ./hearing { Hearing, Mind, drops_left_for }
+import ./jar { jarful, reach, reach_of_drop }
 
-// The undecided shade whom the stream would pass over first.
+// The undecided shade with the fewest drops to spare, or the farther one in a tie.
 pub fn next_to_be_lost(hearing: Hearing) -> Int? {
   claim (result is none) == not hearing.minds().has(:undecided)
   claim if result is some(next) {
     hearing.minds().get(next) == Mind.undecided and every seat, shade in hearing.jury {
-      hearing.mind(seat) != :undecided or shade.nearest <= hearing.jury[next].nearest
+      is_no_farther = shade.nearest <= hearing.jury[next].nearest
+      lead = hearing.spare(seat) - hearing.spare(next)
+      hearing.mind(seat) != :undecided or lead > 0 or (lead == 0 and is_no_farther)
     }
   }
 
   seats = List.filled_by(hearing.jury.size, seat => seat)
-  seats.filter(seat => hearing.mind(seat) == :undecided).max_by(seat => hearing.jury[seat].nearest)
+  undecided = seats.filter(seat => hearing.mind(seat) == :undecided)
+  undecided.min_by(seat => (hearing.spare(seat), -hearing.jury[seat].nearest))
 }
 
-// The nearest place to the spout where a drop can still be caught by this shade.
-pub fn last_chance(shade: Shade) -> Int {
-  claim every water in 1..=jarful {
-    (reach(water) >= result) == (reach(water) + cup_radius >= shade.nearest)
+// Where the first drop that this shade can't afford to miss would come down.
+pub fn last_chance(hearing: Hearing, seat: Int) -> Int {
+  require hearing.mind(seat) == :undecided
+
+  // That drop hasn't come down yet. The cup can be filled by starting with it, and not after it.
+  spec needed = hearing.cupful - hearing.cups[seat]
+  claim any drop in hearing.fates.size..jarful {
+    shade = hearing.jury[seat]
+    is_last_chance = drops_left_for(shade, drop + 1) < needed <= drops_left_for(shade, drop)
+    is_last_chance and result == reach(jarful - drop)
   }
 
-  // The stream has to be able to get there, or the post would promise water that isn't in the jar.
-  claim result >= reach(1)
-
-  max(shade.nearest - cup_radius, reach(1))
+  reach_of_drop(hearing.fates.size + hearing.spare(seat))
 }

@@ -1,4 +1,5 @@
 import test_tabs { BrowserTab, TestColor, css, wait }
+import ./last_chance { last_chance, next_to_be_lost }
 import ./playing { call_jury, figures, open_court }
 import ./trials { Trial }
 
@@ -79,32 +80,50 @@ test "a shade stands where the rules put it, with a gold cup that shows its wate
   expect is_wet(tab, x, 388 + 16) and stem.r > 190 and stem.b < 90
 }
 
-// The post is 3 wide and 18 tall, which tells it from a cup and from the dots along the beat.
+// The post is 7 wide. It goes from above the cups, in front of them, and down to its banner.
 fn has_post(tab: BrowserTab, x: Int) -> Bool {
-  [381, 394].all(
-    y => is_gold(tab, x, y) and not is_gold(tab, x - 4, y) and not is_gold(tab, x + 4, y)
+  [350, 403, 520].all(
+    y => is_gold(tab, x, y) and not is_gold(tab, x - 5, y) and not is_gold(tab, x + 4, y)
   )
 }
 
-test "the gold post stands where the farthest shade who's left would be passed over" {
-  set_time_limit(120s)
+test "the gold post shows in front of a cup, and the page says what it means" {
   tab = open_court()
+  tab.click("III, The Olive Stump, not yet won")
   call_jury(tab)
-
-  // The spout is at 1010, and the near rims come to 688, 508, 328 and 148 from it. The cobbler's
-  // comes nearer than the last drop, which flies 16.
-  posts = [322, 502, 682, 862, 994]
-  expect posts.filter(x => has_post(tab, x)) == [322]
-  tab.key_down("space")
-
-  // These are moments when no cup is in front of it.
-  for (time, post) in [(6.1s, 502), (2.9s, 682), (3s, 862), (7s, 994)] {
-    wait(time)
-    expect posts.filter(x => has_post(tab, x)) == [post]
+  oarsman = Trial.stump.jury()[0]
+  var clock = 0
+  while not [625, 665].all(spot => oarsman.is_under(spot, clock)) {
+    clock += 6
+    wait(100ms)
   }
 
-  wait(2.5s)
-  expect not posts.any(x => has_post(tab, x))
+  // The spout is at 1010.
+  expect has_post(tab, 1010 - 645) and is_gold(tab, 1010 - 645 + 100, 611)
+  expect tab.has_text(css(".caption"), "From the gold post on, its shade needs every drop.")
+}
+
+test "the gold post stands where the rules put it, until nobody is undecided" {
+  set_time_limit(120s)
+  tab = open_court()
+  tab.set_frame_rate(4)
+  wait(1s)
+  call_jury(tab)
+  var hearing = Trial.figs.open(), places = List<Int>()
+  while next_to_be_lost(hearing) is some(seat) {
+    x = 1010 - last_chance(hearing, seat)
+    if not places.has(x) { places.push(x) }
+    expect places.filter(place => has_post(tab, place)) == [x]
+
+    // The pause lets the water and the remarks clear.
+    tab.key_down("space")
+    wait(2.5s)
+    tab.key_up("space")
+    wait(4s)
+    for tick in 0..390 { hearing.tick(tick < 150) }
+  }
+
+  expect places.size >= 5 and not places.any(x => has_post(tab, x))
 }
 
 test "a lowered cup isn't gold" {
@@ -122,11 +141,11 @@ test "a lowered cup isn't gold" {
 test "a cup is drawn trembling before it's lowered" {
   tab = open_court()
   call_jury(tab)
-  baker = Trial.figs.jury()[0]
+  potter = Trial.figs.jury()[1]
 
-  // His cup is steady at tick 204, and at 222 its stem has swung out toward the jar.
-  wait(3.4s)
-  expect not is_gold(tab, 1010 - baker.distance(204) + 4, 388 + 27)
+  // His cup is steady at tick 384, and at 402 its stem has swung out toward the jar.
+  wait(6.4s)
+  expect not is_gold(tab, 1010 - potter.distance(384) + 4, 388 + 27)
   wait(300ms)
-  expect is_gold(tab, 1010 - baker.distance(222) + 4, 388 + 27)
+  expect is_gold(tab, 1010 - potter.distance(402) + 4, 388 + 27)
 }

@@ -30,8 +30,9 @@ pub view Caption() {
       <p>"You have passed over too many to win. Speak on for pride, or start over."</p>
     } else if @words.is_empty() {
       <p>
-        "Hold Space, the button or the picture. Water takes a second to reach the ×, "
-        "so speak just before a gold cup gets there. A trembling cup is about to be lowered."
+        "Hold Space, the button or the picture, a second before a gold cup reaches the ×. "
+        "A trembling cup is about to be lowered. "
+        "From the gold post on, its shade needs every drop."
       </p>
     } else {
       <Transcript/>

@@ -9,8 +9,8 @@ import ./brush { Sheet, dot, faded, fill, paint_sheet, placed, rule }
 import ./colors
 import ./cups
 import ./figures { Figure, pallor }
-import ./layout { cups_y, spout_x, x_at }
-import ./letters { inscribe }
+import ./layout { cups_y, floor_y, spout_x, x_at }
+import ./letters { Inscription, inscribe }
 import ./person
 import ./pose { Pose }
 import ./signs
@@ -81,30 +81,46 @@ pub fn draw_remark(pen: CanvasRenderingContext2D, sitting: Sitting, seat: Int) {
 
   shade = sitting.hearing.jury[seat]
   remark = inscribe(shade.trade.memory)
-  half = remark.width_at(13.0) / 2.0 + 20.0
+  half = half_banner(remark, 13.0)
   x = x_at(shade.distance(sitting.hearing.clock - age)) - 50.0
   middle = Point(x.clamp(half + 12.0, spout_x - half), 352.0 - F64(age) * 0.4)
   faded(pen, F64(remark_ticks - age) / 20.0, () => {
     placed(pen, middle, scale: smooth(F64(age) / 10.0), turn: -0.03, () => {
-      end = [Point(half, -15.0), Point(half - 10.0, 0.0), Point(half, 15.0)]
-      fill(pen, end.map(corner => Point(-corner.x, -corner.y)) + end, colors.chalk)
-      remark.draw(pen, Point(0.0, 0.0), 13.0, "#7d1f1c")
+      draw_banner(pen, remark, 13.0, colors.chalk, "#7d1f1c")
     })
   })
 }
 
-// Chalks the beat of whoever would be lost next, with a post where the stream would pass them.
+// Chalks the beat of whoever would be lost next, up to a post from which they need every drop.
 pub fn draw_last_chance(pen: CanvasRenderingContext2D, hearing: Hearing) {
   seat = next_to_be_lost(hearing) else return
   shade = hearing.jury[seat]
-  nearest = last_chance(shade)
-  for distance in nearest..shade.farthest + cup_radius by 9 {
+  spot = last_chance(hearing, seat)
+  for distance in spot..shade.farthest + cup_radius by 9 {
     dot(pen, Point(x_at(distance), cups_y), 1.3, "#e8b03c90")
   }
 
-  x = x_at(nearest)
-  rule(pen, [Point(x, cups_y - 9.0), Point(x, cups_y + 9.0)], "#e8b03cc0", 3.0)
+  // It rises well above the cups, and its banner is below the puddles.
+  (top, foot) = (cups_y - 76.0, floor_y + 27.0)
+  notice = inscribe("{shade.trade.name} needs every drop from here")
+  placed(pen, Point(x_at(spot), 0.0), () => {
+    for (color, width) in [(colors.soot, 12.0), (colors.ochre, 7.0)] {
+      rule(pen, [Point(0.0, top), Point(0.0, foot)], color, width)
+    }
+
+    fill(pen, [Point(0.0, top), Point(40.0, top + 14.0), Point(0.0, top + 28.0)], colors.ochre)
+    placed(pen, Point(0.0, foot), () => draw_banner(pen, notice, 14.0, colors.ochre, colors.soot))
+  })
 }
+
+fn draw_banner(pen: CanvasRenderingContext2D, words: Inscription, size: F64, color: Str, ink: Str) {
+  half = half_banner(words, size)
+  end = [Point(half, -15.0), Point(half - 10.0, 0.0), Point(half, 15.0)]
+  fill(pen, end.map(corner => Point(-corner.x, -corner.y)) + end, color)
+  words.draw(pen, Point(0.0, 0.0), size, ink)
+}
+
+fn half_banner(words: Inscription, size: F64) -> F64 { words.width_at(size) / 2.0 + 20.0 }
 
 fn draw_arm_and_cup(pen: CanvasRenderingContext2D, pose: Pose, fullness: F64, is_won: Bool) {
   (skin, ink) = if is_won { (colors.skin, colors.soot) } else { (pallor.skin[..], pallor.ink[..]) }

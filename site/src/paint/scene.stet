@@ -33,8 +33,8 @@ pub fn Scenery.draw(self, pen: CanvasRenderingContext2D, sitting: Sitting, secon
   @rostrum.draw(pen)
   rostrum.draw_water(pen, hearing.water(), seconds)
   rostrum.draw_gesture(pen, hearing.is_pouring(), seconds)
-  if sitting.phase == :pleading { jurors.draw_last_chance(pen, hearing) }
   @draw_jury(pen, sitting, seconds)
+  if sitting.phase == :pleading { jurors.draw_last_chance(pen, hearing) }
   if sitting.phase != :charge { stream.draw_aim(pen, hearing) }
   stream.draw(pen, hearing)
   for word in spoken(sitting.trial, hearing) { words.draw(pen, word, hearing) }
