@@ -16,10 +16,10 @@ test "talking without a pause loses, and a key that's still down leaves the verd
   expect tab.texts(css("h2")) == ["Guilty"] and tab.is_visible("2 for you, 3 against")
   expect tab.has_text(css(".lead"), "scarecrow")
 
-  // The baker caught 44, the potter and the weaver 80 each, and the smith 28.
-  expect tab.is_visible("Of 1,200 drops, 232 in cups and 968 on the floor")
+  // The baker and the potter caught 80 each, the weaver 57 and the smith 60.
+  expect tab.is_visible("Of 1,200 drops, 277 in cups and 923 on the floor")
   heard = tab.texts(css(".board .transcript mark")).join(" ")
-  expect heard.starts_with("it was small I do not deny the figs.") and heard.ends_with("I ran")
+  expect heard == "of Athens, look at deny the figs. They Is it a crime I cried at your"
 
   tab.click("Plead again")
   wait(3s)

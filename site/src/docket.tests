@@ -17,7 +17,7 @@ test "a win is kept, and the next visit opens at the next trial" {
 test "each vote is saved as it's won, and two tabs that plead at once both keep theirs" {
   set_time_limit(120s)
   (first, second) = (open_court(), open_court())
-  second.click("II, The Plucked Man, not yet won")
+  second.click("III, The Olive Stump, not yet won")
   for tab in [first, second] {
     tab.set_frame_rate(4)
     tab.click("Call the jury")
@@ -26,7 +26,7 @@ test "each vote is saved as it's won, and two tabs that plead at once both keep 
 
   wait(20s)
   expect figures(first)[0] == "2" and figures(second)[0] == "1"
-  expect first.stored(:local, "record") == `{"best_votes":{"rooster":1,"figs":2}}`
+  expect first.stored(:local, "record") == `{"best_votes":{"figs":2,"stump":1}}`
 }
 
 test "when every trial has been won, the night begins again" {

@@ -13,7 +13,7 @@ test "the summons, each vote and the verdict are played once, and then there's s
 
 test "a tune rises for a vote or an acquittal, and falls for a lost juror or a guilty verdict" {
   // Each begins with the summons, which falls.
-  expect tunes_in(Sitting(:figs)) == "down down up up down down down"
+  expect tunes_in(Sitting(:figs)) == "down up up down down down down"
   expect tunes_in(Sitting(:figs, speaker: :speechwriter)) == "down up up up up up up"
 }
 

@@ -6,55 +6,41 @@ test "the speechwriter wins every vote in every trial" {
   expect play(trial, winning_timing(trial)).votes() == trial.jury().size
 }
 
-test "holding the button down from the very first tick loses" {
-  trial = Trial.all[each(0..Trial.all.size)]
-  hearing = play(trial, Timing { holds: [Hold { from: 0, to: jarful }] })
-  expect hearing.is_over() and not hearing.has_majority()
-}
-
-fn wins(trial: Trial, timing: Timing) -> Bool {
-  hearing = play(trial, timing)
-  hearing.is_over() and hearing.has_majority()
-}
-
-fn unbroken_hold(from: Int) -> Timing { Timing { holds: [Hold { from, to: from + jarful }] } }
-
-// README.md gives these figures, so change it too if a jury is tuned.
-test "one unbroken hold can win, if it begins at a lucky moment" {
+// The hold goes on until the jar is dry.
+test "one unbroken hold loses, at whichever tick of the first ten seconds it begins" {
   set_time_limit(120s)
-  expect play(:figs, unbroken_hold(60)).votes() == 3
-
-  starts = List.filled_by(10 * ticks_per_second, tick => tick)
-  lucky = Trial.all.map(trial => starts.count(from => wins(trial, unbroken_hold(from))))
-  expect lucky == [72, 94, 0, 17, 0, 0, 0]
+  trial = Trial.all[each(0..Trial.all.size)]
+  for from in 0..=600 {
+    hearing = play(trial, Timing { holds: [Hold { from, to: from + jarful }] })
+    expect hearing.is_over() and not hearing.has_majority()
+  }
 }
 
-// The winning timing, with each press up to a tenth of a second early or late. Each keeps its
-// length, since spending more or less water would move all the later aim.
-fn clumsy_timing(trial: Trial, seed: Int) -> Timing {
+// The winning timing, with each press up to `most` ticks early or late. Each keeps its length,
+// since spending more or less water would move all the later aim.
+fn clumsy_timing(trial: Trial, most: Int, seed: Int) -> Timing {
   var hand = random.new(seed)
   holds = winning_timing(trial).holds.map(hold => {
-    slip = hand.below(13) - 6
+    slip = hand.below(2 * most + 1) - most
     Hold { from: hold.from + slip, to: hold.to + slip }
   })
 
   Timing { holds }
 }
 
-test "five clumsy hands each win every trial" {
-  trial = Trial.all[each(0..Trial.all.size)]
-  expect play(trial, clumsy_timing(trial, each(0..5))).has_majority()
+fn losses_in_500(trial: Trial, most: Int) -> Int {
+  seeds = List.filled_by(500, seed => seed)
+  seeds.count(seed => not play(trial, clumsy_timing(trial, most, seed)).has_majority())
 }
 
-// README.md gives these figures too.
-test "of five hundred clumsy hands, a few lose the third trial, and none loses another" {
+test "of five hundred hands that are up to a tenth of a second off, none loses a trial" {
   set_time_limit(120s)
-  seeds = List.filled_by(500, seed => seed)
-  losses = Trial.all.map(trial => {
-    seeds.count(seed => not play(trial, clumsy_timing(trial, seed)).has_majority())
-  })
+  expect losses_in_500(Trial.all[each(0..Trial.all.size)], 6) == 0
+}
 
-  expect losses == [0, 0, 4, 0, 0, 0, 0]
+test "of five hundred hands that are up to 0.3 seconds off, at most 25 lose a trial" {
+  set_time_limit(120s)
+  expect losses_in_500(Trial.all[each(0..Trial.all.size)], 18) <= 25
 }
 
 test "every jury is odd, has no trade twice, and ends with someone who can catch the last drop" {

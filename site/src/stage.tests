@@ -29,7 +29,7 @@ test "the street has a blue night over a red pavement" {
 test "half of the speech leaves half of the jar, and wets only the far half of the floor" {
   tab = open_court()
   call_jury(tab)
-  expect is_wet(tab, 1165, 132) and not is_wet(tab, 40, 596)
+  expect is_wet(tab, 1165, 132) and not is_wet(tab, 160, 596)
   tab.key_down("space")
   wait(10s)
   expect is_wet(tab, 1000, 260)
@@ -39,10 +39,10 @@ test "half of the speech leaves half of the jar, and wets only the far half of t
 
   // The water stood between 126 and 266.
   expect not is_wet(tab, 1165, 190) and is_wet(tab, 1165, 202)
-  expect is_wet(tab, 40, 596) and not is_wet(tab, 800, 600)
+  expect is_wet(tab, 160, 596) and not is_wet(tab, 800, 600)
 
   // The potter caught the drops that would have fallen here.
-  expect not is_wet(tab, 263, 596) and is_wet(tab, 340, 596)
+  expect not is_wet(tab, 284, 596) and is_wet(tab, 340, 596)
 
   // The cross that marks the aim is 466 from the spout.
   expect is_wet(tab, 544, 388)
@@ -52,30 +52,30 @@ test "each sign shows its juror's vote" {
   tab = open_court()
   call_jury(tab)
   tab.key_down("space")
-  wait(8s)
+  wait(13s)
   tab.key_up("space")
   wait(3s)
-  expect figures(tab) == ["1", "3", "3", "12.0s"]
+  expect figures(tab) == ["2", "3", "2", "7.0s"]
 
-  // The baker's tag is black, the potter's is gold, and under the weaver's sign there's only sky.
-  (baker, potter, weaver) = (color(tab, 122, 160), color(tab, 326, 160), color(tab, 530, 160))
-  expect baker.r < 50 and baker.b < 50
+  // The potter's tag is gold, the weaver's is black, and under the smith's sign there's only sky.
+  (potter, weaver, smith) = (color(tab, 326, 160), color(tab, 530, 160), color(tab, 734, 160))
   expect potter.r > 190 and potter.b < 90
-  expect weaver.r < 50 and weaver.b > 50
+  expect weaver.r < 50 and weaver.b < 50
+  expect smith.r < 50 and smith.b > 50
 }
 
 test "a shade stands where the rules put it, with a gold cup that shows its water" {
   tab = open_court()
   call_jury(tab)
   tab.key_down("space")
-  wait(6s)
+  wait(7s)
 
   var hearing = Trial.figs.open()
-  for _ in 0..360 { hearing.tick(true) }
+  for _ in 0..420 { hearing.tick(true) }
   potter = hearing.jury[1]
-  expect potter.is_cup_raised(360) and hearing.cups[1] == 61
+  expect potter.is_cup_raised(420) and hearing.cups[1] == 69
 
-  x = 1010 - potter.distance(360)
+  x = 1010 - potter.distance(420)
   stem = color(tab, x, 388 + 25)
   expect is_wet(tab, x, 388 + 16) and stem.r > 190 and stem.b < 90
 }
@@ -129,12 +129,12 @@ test "the gold post stands where the rules put it, until nobody is undecided" {
 test "a lowered cup isn't gold" {
   tab = open_court()
   call_jury(tab)
-  wait(1.5s)
+  wait(8.5s)
   potter = Trial.figs.jury()[1]
-  expect not potter.is_cup_raised(90)
+  expect not potter.is_cup_raised(510)
 
   // A lowered cup's rim is 12 nearer to its shade, and 96 above the floor. This is its lid.
-  expect color(tab, 1010 - potter.distance(90) - 12, 500 - 6)
+  expect color(tab, 1010 - potter.distance(510) - 12, 500 - 6)
     == TestColor { r: 127, g: 134, b: 168, a: 255 }
 }
 
@@ -143,9 +143,9 @@ test "a cup is drawn trembling before it's lowered" {
   call_jury(tab)
   potter = Trial.figs.jury()[1]
 
-  // His cup is steady at tick 384, and at 402 its stem has swung out toward the jar.
-  wait(6.4s)
-  expect not is_gold(tab, 1010 - potter.distance(384) + 4, 388 + 27)
+  // His cup is steady at tick 402, and at 420 its stem has swung out toward the jar.
+  wait(6.7s)
+  expect not is_gold(tab, 1010 - potter.distance(402) + 4, 388 + 27)
   wait(300ms)
-  expect is_gold(tab, 1010 - potter.distance(402) + 4, 388 + 27)
+  expect is_gold(tab, 1010 - potter.distance(420) + 4, 388 + 27)
 }

@@ -18,15 +18,15 @@ test "the speech stops when the water does, and goes on from the same word" with
 test "the caption says when a majority has gone out of reach" with test_tabs {
   set_time_limit(120s)
   tab = open_court()
-  tab.click("III, The Olive Stump, not yet won")
+  tab.click("V, The Tragic Snore, not yet won")
   call_jury(tab)
   tab.key_down("space")
 
-  // The second of the three is passed when the 722nd drop is down, after 12.93 seconds.
-  wait(12.9s)
-  expect not tab.has_text(css(".caption"), "too many to win") and figures(tab)[2] == "2"
+  // The fourth of the seven is passed when the 871st drop is down, after 15.42 seconds.
+  wait(15.4s)
+  expect not tab.has_text(css(".caption"), "too many to win") and figures(tab)[2] == "3"
   wait(100ms)
-  expect tab.has_text(css(".caption"), "too many to win") and figures(tab)[2] == "1"
+  expect tab.has_text(css(".caption"), "too many to win") and figures(tab)[2] == "2"
 }
 
 test "a player who needs one more vote, and can get it, isn't told to give up" with test_tabs {

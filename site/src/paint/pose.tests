@@ -72,10 +72,10 @@ test "a trembling cup rocks both ways, far enough to see, in each sixth of a sec
   var sitting = Sitting(:figs), tilts = List<F64>()
   sitting.summon()
 
-  // The baker lowers his cup at 270.
-  while sitting.hearing.clock < 269 {
+  // The baker lowers his cup at 300.
+  while sitting.hearing.clock < 299 {
     sitting.tick(false)
-    if sitting.hearing.clock >= 220 { tilts.push(Pose(sitting, 0).cup_tilt) }
+    if sitting.hearing.clock >= 250 { tilts.push(Pose(sitting, 0).cup_tilt) }
   }
 
   for sixth in tilts.chunks(10) {
@@ -83,10 +83,10 @@ test "a trembling cup rocks both ways, far enough to see, in each sixth of a sec
   }
 }
 
-test "the potter's cup, which he lowers at tick 50, trembles while the jury comes down" {
-  var sitting = Sitting(:figs)
+test "the potter's cup, which he lowers at tick 40, trembles while the jury comes down" {
+  var sitting = Sitting(:noses)
   sitting.summon()
   for _ in 0..100 { sitting.tick(false) }
-  potter = Pose(sitting, 1)
+  potter = Pose(sitting, 2)
   expect potter.descent == 1.0 and potter.is_cup_open and potter.cup_tilt != 0.0
 }
