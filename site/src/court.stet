@@ -12,6 +12,8 @@ const tick_ms = 1000.0 / F64(ticks_per_second)
 // A longer gap between frames means that the page was hidden or stuck, and the court waits for it.
 const longest_frame_ms = 260.0
 
+const longest_double_press = 750ms
+
 // One of the things that can hold the button. The spout is open until the last of them lets go.
 pub type Grip = key(Text) | pointer(Int)
 
@@ -29,6 +31,9 @@ pub live record = @saved.value
 
 pub var sitting = Sitting(@record.first_open() else Trial.figs)
 var grips = Set<Grip>()
+
+// When the button put this charge up, if it did.
+var moved_on_at: MonotonicTime? = none
 
 pub live trial = @sitting.trial
 pub live phase = @sitting.phase
@@ -49,27 +54,25 @@ pub live step: Step? = match @phase {
 pub fn proceed() {
   next = @step else return
   match next {
-    :summon => if not outlast_double_press.running { @sitting.summon() }
+    :summon => if not is_double_press() { @sitting.summon() }
     :take_over | :retry => start_over(:player)
     :next_trial | :begin_again => {
       open(@trial.next() else Trial.figs)
-      outlast_double_press()
+      @moved_on_at = Clock.monotonic()
     }
   }
 }
 
 // The button that puts a charge up is also the one that takes it down. This goes by the time, since
 // the browser's count of clicks leaves out keys, and presses on the picture.
-action outlast_double_press() {
-  restart if running
-
-  await sleep(750ms)
+fn is_double_press() -> Bool {
+  @moved_on_at is some(time) and Clock.monotonic() - time < longest_double_press
 }
 
 pub fn open(chosen: Trial, speaker: Speaker = :player) {
   @sitting = Sitting(chosen, speaker: speaker)
+  @moved_on_at = none
   release_all()
-  outlast_double_press.stop()
 }
 
 pub fn start_over(speaker: Speaker) {

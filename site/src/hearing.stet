@@ -104,8 +104,21 @@ pub fn Hearing.spare(self, seat: Int) -> Int {
   drops_to_spare(@jury[seat], @cupful - @cups[seat], @fates.size)
 }
 
-pub spec fn drops_left_for(shade: Shade, drops_down: Water) -> Int {
+pub spec fn drops_left_for(shade: Shade, drops_down: Int) -> Int {
+  require 0 <= drops_down <= jarful
+  claim result == max(drops_that_reach(shade.nearest - cup_radius) - drops_down, 0)
+
+  proof first_drops_reach(shade, drops_down, jarful)
+
   range_list(drops_down, jarful).count(drop => reach(jarful - drop) + cup_radius >= shade.nearest)
+}
+
+proof fn first_drops_reach(shade: Shade, from: Int, to: Int) {
+  require 0 <= from <= to <= jarful
+  claim range_list(from, to).count(drop => reach(jarful - drop) + cup_radius >= shade.nearest)
+    == max(min(drops_that_reach(shade.nearest - cup_radius), to) - from, 0)
+
+  if from < to { first_drops_reach(shade, from, to - 1) }
 }
 
 pub fn mind_of(shade: Shade, caught: Int, cupful: Int, drops_down: Water) -> Mind {

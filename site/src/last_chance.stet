@@ -21,14 +21,17 @@ pub fn next_to_be_lost(hearing: Hearing) -> Int? {
 // Where the first drop that this shade can't afford to miss would come down.
 pub fn last_chance(hearing: Hearing, seat: Int) -> Int {
   require hearing.mind(seat) == :undecided
-
-  // That drop hasn't come down yet. The cup can be filled by starting with it, and not after it.
-  spec needed = hearing.cupful - hearing.cups[seat]
   claim any drop in hearing.fates.size..jarful {
-    shade = hearing.jury[seat]
-    is_last_chance = drops_left_for(shade, drop + 1) < needed <= drops_left_for(shade, drop)
-    is_last_chance and result == reach(jarful - drop)
+    is_last_chance(hearing, seat, drop) and result == reach(jarful - drop)
   }
 
-  reach_of_drop(hearing.fates.size + hearing.spare(seat))
+  first_needed = hearing.fates.size + hearing.spare(seat)
+  prove is_last_chance(hearing, seat, first_needed)
+  reach_of_drop(first_needed)
+}
+
+// The cup can be filled by starting with this drop, and not by starting after it.
+spec fn is_last_chance(hearing: Hearing, seat: Int, drop: Int) -> Bool {
+  (shade, needed) = (hearing.jury[seat], hearing.cupful - hearing.cups[seat])
+  drops_left_for(shade, drop + 1) < needed <= drops_left_for(shade, drop)
 }

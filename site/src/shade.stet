@@ -63,19 +63,6 @@ pub fn Shade.is_under(self, spot: Int, clock: Int) -> Bool {
   @is_cup_raised(clock) and (@distance(clock) - spot).abs() <= cup_radius
 }
 
-// So waiting is never in vain for a shade who's only just in reach: however late it is, the cup
-// will come to the near end of its beat again, and be raised there.
-pub proof fn cup_always_comes_back(shade: Shade, now: Size) {
-  // Both of the shade's rounds begin together once in each period.
-  spec period = shade.lap * (shade.raised + shade.lowered)
-  claim any later in now..=now + period { shade.is_under(shade.nearest - cup_radius, later) }
-
-  // At the next such tick, the shade is at the near end, and its cup has just gone up.
-  together = ((now + shade.head_start) / period + 1) * period
-  prove together.floor_mod(shade.lap) == 0
-  prove shade.is_under(shade.nearest - cup_radius, together - shade.head_start)
-}
-
 // How far out along its beat a shade is, when it's this far through its lap.
 fn way_out(gait: Gait, progress: Thousandths) -> Thousandths {
   steady = there_and_back(progress)
