@@ -107,3 +107,24 @@ test "no press takes a charge down within half a second of the press that put it
   first.make(tab)
   expect tab.texts(css("h2, #button")) == ["Hold to speak"]
 }
+
+test "the picture takes no press during Show me, or after a verdict" {
+  set_time_limit(120s)
+  tab = open_court()
+  tab.set_frame_rate(4)
+  tab.click("Show me")
+  wait(3s)
+  click_the_sky(tab)
+  tab.click("Plead it yourself")
+  tab.key_down("space")
+  wait(26s)
+  tab.key_up("space")
+  click_the_sky(tab)
+  expect tab.texts(css("h2, #button")) == ["Guilty", "Plead again"]
+}
+
+fn click_the_sky(tab: BrowserTab) {
+  tab.point_at(css("canvas"), 20.0, 20.0)
+  tab.pointer_down()
+  tab.pointer_up()
+}
