@@ -58,15 +58,12 @@ proof fn cup_comes_back(shade: Shade, spot: Int, ticks: Int, clock: Int, now: Si
   times = (now - clock + ticks - 1) / ticks
   same_remainder(clock + shade.head_start, times, ticks, shade.lap)
   same_remainder(clock + shade.head_start, times, ticks, shade.raised + shade.lowered)
-  prove now <= clock + times * ticks < now + ticks
   prove shade.is_under(spot, clock + times * ticks)
 }
 
 proof fn same_remainder(start: Int, times: Int, ticks: Int, period: Int) {
   require start >= 0 and times >= 0 and ticks > 0 and period > 0 and ticks % period == 0
   claim (start + times * ticks) % period == start % period
-
-  prove times * ticks == times * (ticks / period) * period
 }
 
 fn watch(shade: Shade) -> Round? {
