@@ -29,6 +29,8 @@ It's written in Stet, whose pages are experimental. It has been tried only in Ch
 - **No wait is over 15 seconds.** Wherever a drop could reach a cup, it's raised there at least that often.
 - **Every trial takes a pause.** One unbroken hold that begins in the first ten seconds loses.
 - **The picture takes no press** after a verdict or during "Show me", and nor does a board that covers it.
+- **A double press leaves a new charge up.** For three quarters of a second after "Next charge" or
+  "Another night", no click, tap or key calls the jury. Of a mouse's buttons, only the main one ever does.
 
 ## The rules that it keeps
 
@@ -37,11 +39,14 @@ These are proved, however the button is worked. Like any claim, they cover calls
 - **The stream's reach depends only on the water left,** and less water never reaches farther. Each
   drop is caught or missed at that reach, whenever it was poured.
 - **Every drop ends in one cup or on the floor,** and stays there. Each comes down 0.9 seconds after
-  it left. A drop is caught only by a raised cup that's under it, and spilled only if no such cup has room.
+  it left. It goes to the earliest seat among the undecided shades whose raised cups are under it, and
+  is spilled only if there's none.
 - **A cupful wins a vote,** which is never taken back.
-- **Whoever is passed over is out of reach forever.** A shade without a cupful is passed over just when
-  no drop in the jar or the air flies far enough. Its cup always comes back, raised, to the near end of
-  its beat, so a shade who's only just in reach can be waited for.
+- **Whoever is passed over is out of reach forever.** A shade is passed over just when too little water
+  is left to fill its cup, and from then on its cup never gains or loses a drop.
+- **No cup is away for over 15 seconds.** In each of the seven trials, any 900 ticks have one at which a
+  shade's walk puts its raised cup under a given spot on its beat, out to the cup's rim. At the very ends
+  of a beat that may be a single tick.
 - **Water runs only while pleading.** Then holding spends a drop each tick until the jar is dry, and
   waiting spends none while anyone is undecided. Once nobody is, the rest runs out by itself.
 - **The verdict comes only once the whole jar is down.** The count begins as soon as the cups and the
@@ -56,8 +61,8 @@ These are proved, however the button is worked. Like any claim, they cover calls
 These are proved as far as a number or a yes or no. That the page draws them is only tested.
 
 - A raised cup that isn't trembling is still up when a drop that's asked for now comes down.
-- The gold post belongs to the undecided shade who'd be passed over first. The drops that fly as far as
-  the post are just those that fly far enough for that shade.
+- The gold post belongs to the undecided shade with the fewest drops to spare, or the farther in a tie.
+  There's enough water to fill its cup starting with the post's drop, and not starting with the next.
 - The water left is rounded up, so it reads 0.0 only when the jar is dry.
 - A trial is marked as won just when your best vote is a majority, and starred when it's unanimous.
 - The trial to open the page at is the first that isn't won, if there is one.
@@ -65,12 +70,13 @@ These are proved as far as a number or a yes or no. That the page draws them is 
 This is where the proofs stop.
 
 - They take each shade's walk, and the times when its cup is up, as they're defined. Those are tested,
-  and so is which of two cups gets a drop that both are under.
+  and so is that an earlier seat is a farther shade.
 - They're in ticks, and start from whether the button is held. Turning frames into ticks and presses
-  into a hold is tested, except that a right click is proved never to start one.
+  into a hold is tested, except that a mouse's other buttons are proved never to start one, or to call
+  the jury from the picture.
 - For the record, they show that only `save_votes` and the mute button write to storage, and that
   `save_votes` is only given the player's own speeches. Its one line, and the reading back, are tested.
-- The claims about saving and the right click assume Stet's experimental model of a page.
+- The claims about saving and the mouse's buttons assume Stet's experimental model of a page.
 - Nothing is proved about panics. An index or a sum that the compiler can't prove safe is checked at
   run time.
 
@@ -84,18 +90,19 @@ These are only tested too.
 - The spout stops when the window loses the focus, the tab is hidden, a touch is interrupted, the
   browser's menu opens or Command is pressed. Those tests have no real menu, and no Mac.
 - A press on a control that doesn't end in a click leaves Space and Enter working the spout.
+- A double press leaves a new charge up, and the picture takes no press when it shouldn't.
 - A trial on the page plays out as the bare rules do, so a winning timing wins there too.
 - Each winning timing wins every vote, and has no press or pause under a quarter of a second. With each
-  press up to a tenth of a second early or late, but just as long, it lost 4 of 500 tries in trial III,
-  and none in the others.
-- Holding the button down from the very first tick loses every trial. One unbroken hold that begins
-  later can win: of the 600 ticks in the first ten seconds, 72 are winning starts in trial I, 94 in II,
-  17 in IV, and none in the others.
+  press up to 0.3 seconds early or late, but just as long, it loses at most 25 of 500 tries, and with
+  each up to a tenth of a second off, none.
+- One unbroken hold loses every trial, at whichever tick of the first ten seconds it begins. One that
+  begins later can still be lucky.
 - The picture agrees with the rules: the arc, the cups and their trembling, the gold post, the jar's
   level, the puddles and the signs. It all comes back after the browser resets its graphics.
 - The button, the figures, the captions, the verdicts, and saving from two tabs at once.
 - The picture, the button and the caption fit in 84 windows, from 320 by 568 either way up. On an upright
   phone a board may have to be scrolled, and in a smaller window so may the picture.
+- The title is at least 150 pixels wide, or isn't drawn, in 177 windows from 120 to 1280 wide.
 
 Which tunes are played is tested, but nobody has listened to them. The game needs sight.
 
@@ -108,6 +115,7 @@ It's all in site/src. The scripts in test/ cover what Stet's page tests have no 
 | jar, shade, hearing, last_chance | The rules, in whole numbers |
 | trials, juries, trades, speeches | The charges, and who hears them |
 | speechwriter | The winning timings |
+| waiting | The proof that no wait is long |
 | sitting, record, court | A trial's phases, what's saved, and the page's state |
 | app, stage, button, boards, docket, tally, transcript, lettering | The views |
 | paint/ | The canvas, down to its brush and its alphabet. Start at scene.stet |
