@@ -26,11 +26,35 @@ It's written in Stet, whose pages are experimental. It has been tried only in Ch
   one drop, the farther gets it. The farther is the one whose beat stops farther from the jar.
 - **The gold post** belongs to the undecided shade with the fewest drops to spare, or the farther in a
   tie. It stands where the first drop that this shade can't afford to miss would come down.
+  On an upright phone its banner is as wide as the picture, so that it can be read.
+- **The charge gives the cupful,** and the verdict names each lost juror with what they caught.
 - **No wait is over 15 seconds.** Wherever a drop could reach a cup, it's raised there at least that often.
 - **Every trial takes a pause.** One unbroken hold that begins in the first ten seconds loses.
 - **The picture takes no press** after a verdict or during "Show me", and nor does a board that covers it.
 - **A double press leaves a new charge up.** For three quarters of a second after "Next charge" or
   "Another night", no click, tap or key calls the jury. Of a mouse's buttons, only the main one ever does.
+
+## The thirty nights
+
+- **Every night has the same seven charges,** speeches and numbers of jurors. Each has its own juries,
+  drawn from the street's twelve trades, and they're the same for every player on every visit.
+- **No jury has a trade twice,** and no two nights give a charge the same trades in the same seats.
+  Lysias's timing from the night before loses.
+- **Each trial keeps its character.** I is gentle, V is a chorus, and VI has three far off and four near.
+- **The dead grow thirstier.** A cupful is five drops more from night 11, and ten more from night 21.
+- **All 210 trials are fair.** "Show me" wins every vote, at a pace that a hand can follow.
+- **The moon** is full on night 1, wanes to a sliver by night 16, and then waxes.
+- **"Another night"** puts up the next night's first charge, and night 1 follows night 30. The trial
+  buttons, "Start over" and "Show me" stay within the night.
+- **The calendar** opens from the night's number. It gives each night's trials won and its best votes out
+  of 43, with a tick if all seven are won and a star for all 43. Choosing a night puts up its first
+  charge that isn't won, or else its first.
+- **The court stands still while the calendar is open.** Opening it lets go of the button, no press speaks
+  or calls a jury, and closing it carries on from there.
+- **A vote counts only for the night and trial that it was won in,** and no saved vote is ever lost. Those
+  that were saved when there was only one night belong to night 1.
+- **The page opens at the first trial that isn't won,** counting from the start of the highest night that
+  has a vote, and going round after night 30. With no votes, or everything won, that's night 1, trial I.
 
 ## The rules that it keeps
 
