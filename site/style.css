@@ -151,6 +151,9 @@ mark { padding: 0; background: none; color: var(--water) }
 .board .lead { font-size: 1.2em; font-weight: bold; text-wrap: balance }
 .board .transcript { font-size: 0.92em }
 .board mark { background: #55d6e055 }
+.terms, .lost { display: flex; flex-wrap: wrap; justify-content: center; column-gap: 1.6em }
+.lost { padding: 0; color: var(--madder); font-size: 0.92em; font-weight: bold; list-style: none }
+.lost li { margin: 0 }
 .small-print { color: var(--faded); font-size: 0.8em; letter-spacing: 0.1em; text-transform: uppercase }
 
 @media (prefers-reduced-motion: no-preference) {
@@ -207,7 +210,7 @@ mark { padding: 0; background: none; color: var(--water) }
 /* If it's narrow as well, the caption gets a row of its own there too. */
 @media (max-height: 38rem) and (35.01rem <= width <= 48rem) and (orientation: landscape) {
   .stage { width: min(100%, 200dvh - 16rem) }
-  .board { left: 2%; width: 82%; font-size: 1.9cqw }
+  .board { top: 98%; left: 2%; width: 82%; font-size: 1.9cqw; translate: 0 -100% }
   footer { flex-wrap: wrap; justify-content: space-between; row-gap: 0; height: 5.5rem }
   .caption { flex: 100%; order: 1; height: 2.4em }
 }

@@ -19,7 +19,10 @@ pub view ChargeBoard() {
       " for silence costs nothing. The stream only ever falls shorter, "
       "and whoever you pass over is lost for good."
     </p>
-    <p class="small-print">"You need {majority_of(@jurors)} votes of {@jurors}"</p>
+    <p class="small-print terms">
+      <span>"A cupful is {court.sitting.hearing.cupful} drops"</span>
+      <span>"You need {majority_of(@jurors)} votes of {@jurors}"</span>
+    </p>
   </section>
 }
 
@@ -36,12 +39,25 @@ pub view VerdictBoard() {
     <p class="lead">
       if court.is_acquitted { {court.trial.pardon()} } else { {court.trial.sentence()} }
     </p>
+    if @nays > 0 { <LostJurors/> }
     <Transcript/>
     <p class="small-print">
       "Of {jarful.with_commas()} drops, " <mark>"{@caught.with_commas()} in cups"</mark>
       " and {@spilled.with_commas()} on the floor"
     </p>
   </section>
+}
+
+view LostJurors() {
+  hearing = court.sitting.hearing
+
+  <ul class="lost" aria-label="Jurors lost, and what they caught">
+    for seat, shade in hearing.jury key seat {
+      if hearing.mind(seat) == :passed_over {
+        <li>"{shade.trade.title()} {hearing.cups[seat]} of {hearing.cupful}"</li>
+      }
+    }
+  </ul>
 }
 
 table verdict(is_acquitted: Bool, nays: Int) -> Str {

@@ -26,6 +26,37 @@ test "talking without a pause loses, and a key that's still down leaves the verd
   expect tab.is_visible("Hold to speak") and figures(tab) == ["0", "3", "5", "20.0s"]
 }
 
+test "the charge gives the cupful, and the verdict says what each lost juror caught" {
+  set_time_limit(120s)
+  tab = open_court()
+  tab.click("III, The Olive Stump, not yet won")
+  expect tab.is_visible("A cupful is 210 drops")
+  call_jury(tab)
+  tab.key_down("space")
+  wait(24s)
+  expect tab.texts(css("h2")) == ["Guilty"] and tab.is_visible("1 for you, 2 against")
+  expect tab.texts(css(".lost li")) == ["Smith 190 of 210", "Fisher 17 of 210"]
+  expect tab.is_visible("Of 1,200 drops, 417 in cups and 783 on the floor")
+}
+
+test "a verdict that names all nine jurors stays inside the picture" {
+  set_time_limit(120s)
+  tab = open_court()
+  tab.set_frame_rate(4)
+  tab.click("VII, Being Alive, not yet won")
+  wait(1s)
+  call_jury(tab)
+  wait(1s)
+  tab.key_down("space")
+  wait(24s)
+  expect tab.count(css(".lost li")) == 9
+  for (width, height) in [(568, 320), (844, 390), (1280, 800)] {
+    tab.resize(width, height)
+    (board, picture) = (tab.bounding_box(css(".board")), tab.bounding_box(css("canvas")))
+    expect picture.y <= board.y and board.y + board.height <= picture.y + picture.height
+  }
+}
+
 test "letting go of the mouse after the verdict doesn't dismiss it" {
   set_time_limit(120s)
   tab = open_court()
@@ -42,7 +73,7 @@ test "the winning timing wins when it's played on the space bar, and leads to th
   tab = open_court()
   win(tab, :figs)
   expect tab.texts(css("h2")) == ["Remembered by all"] and tab.is_visible("5 for you, 0 against")
-  expect tab.has_text(css(".lead"), "twelfth")
+  expect tab.has_text(css(".lead"), "twelfth") and tab.count(css(".lost")) == 0
   tab.click("Next charge")
   expect tab.texts(css("h2")) == ["The Plucked Man"]
 }

@@ -15,3 +15,5 @@ pub table Trade | gait: Gait | memory: Str {
   oarsman       | :haul      | "You were sick in my boat!"
   lampmaker     | :limp      | "You left a light on for me."
 }
+
+pub fn Trade.title(self) -> Text { @name[..1].upper_ascii() + @name[1..] }
