@@ -78,6 +78,21 @@ canvas, #button {
   -webkit-tap-highlight-color: transparent;
 }
 
+/* It hangs from the foot of the gold post, and lets a press through to the picture. */
+.banner {
+  position: absolute;
+  inset: 94.5% 0 auto;
+  display: none;
+  margin: 0 auto;
+  background: var(--grain), var(--ochre);
+  color: var(--soot);
+  font-size: 0.875rem;
+  font-weight: bold;
+  line-height: 1.25rem;
+  text-align: center;
+  pointer-events: none;
+}
+
 footer {
   display: flex;
   align-items: center;
@@ -178,6 +193,7 @@ mark { padding: 0; background: none; color: var(--water) }
   nav { margin: 0 }
   .stage .board { position: static; width: auto; margin: 0.9rem 0.7rem 0; padding-inline: 1.6em; font-size: 0.9rem; translate: none }
   .board h2 { font-size: 2.1em }
+  .banner { display: block }
   footer { flex-direction: column; gap: 0.7rem; padding: 0.9rem 1rem 1.2rem; text-align: center }
   .caption { flex: none }
   .prompt { display: none }
@@ -186,7 +202,7 @@ mark { padding: 0; background: none; color: var(--water) }
 
 /* The button stays there when a board makes the page scroll, and a speech fits above it. */
 @media (max-width: 56rem) and (min-height: 30rem) and (orientation: portrait) {
-  canvas { max-width: 80dvh; margin-inline: auto }
+  canvas, .banner { max-width: 80dvh; margin-inline: auto }
   footer { --button-height: min(5rem, 11dvh); padding-bottom: calc(var(--button-height) + 1.9rem) }
   .caption { font-size: clamp(0.8rem, 2.4dvh, 1em) }
   #button { position: fixed; bottom: 1.2rem; width: calc(100% - 2rem); height: var(--button-height) }

@@ -4,7 +4,7 @@ import ./court
 import ./docket { Docket }
 import ./lettering { Lettering }
 import ./sound
-import ./stage { Stage }
+import ./stage { PostBanner, Stage }
 import ./tally { Tally }
 import ./transcript { Caption }
 
@@ -25,6 +25,7 @@ view Page() {
     <header><h1><Lettering text="Water for the Jury"/></h1><Docket/></header>
     <div class="stage">
       <Stage/>
+      if court.phase == :pleading { <PostBanner/> }
       <div aria-live="polite">
         if court.phase == :charge { <ChargeBoard/> }
         if court.phase == :verdict { <VerdictBoard/> }

@@ -1,6 +1,7 @@
-// Where the gold post goes.
+// Where the gold post goes, and what its banner says.
 import ./hearing { Hearing, Mind, drops_left_for }
 import ./jar { jarful, reach, reach_of_drop }
+import ./shade { Shade }
 
 // The undecided shade with the fewest drops to spare, or the farther one in a tie.
 pub fn next_to_be_lost(hearing: Hearing) -> Int? {
@@ -29,6 +30,8 @@ pub fn last_chance(hearing: Hearing, seat: Int) -> Int {
   prove is_last_chance(hearing, seat, first_needed)
   reach_of_drop(first_needed)
 }
+
+pub fn notice_for(shade: Shade) -> Text { "{shade.trade.title()} needs every drop from here" }
 
 // The cup can be filled by starting with this drop, and not by starting after it.
 spec fn is_last_chance(hearing: Hearing, seat: Int, drop: Int) -> Bool {

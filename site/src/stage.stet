@@ -2,6 +2,7 @@
 import browser
 import ./button
 import ./court
+import ./last_chance { next_to_be_lost, notice_for }
 import ./paint/layout { height, width }
 import ./paint/scene { Scenery }
 
@@ -49,4 +50,11 @@ pub view Stage() {
     on.contextmenu.prevent={}
     on.mount={await animate(element)}
   ></canvas>
+}
+
+// On an upright phone the painted banner is too small to read, so this one is laid over it.
+pub view PostBanner() {
+  if next_to_be_lost(court.sitting.hearing) is some(seat) {
+    <p class="banner">{notice_for(court.sitting.hearing.jury[seat])}</p>
+  }
 }

@@ -101,6 +101,7 @@ test "the gold post shows in front of a cup, and the page says what it means" {
   // The spout is at 1010.
   expect has_post(tab, 1010 - 645) and is_gold(tab, 1010 - 645 + 100, 611)
   expect tab.has_text(css(".caption"), "From the gold post on, its shade needs every drop.")
+  expect not tab.is_visible(css(".banner"))
 }
 
 test "the gold post stands where the rules put it, until nobody is undecided" {
@@ -124,6 +125,37 @@ test "the gold post stands where the rules put it, until nobody is undecided" {
   }
 
   expect places.size >= 5 and not places.any(x => has_post(tab, x))
+}
+
+test "on an upright phone, the post's words can be read for as long as it stands" {
+  set_time_limit(120s)
+  tab = open_court()
+  tab.set_frame_rate(4)
+  tab.resize(320, 568)
+  tab.click("II, The Plucked Man, not yet won")
+  if each(true, false) {
+    tab.click("Show me")
+  } else {
+    tab.click("Call the jury")
+    tab.key_down("space")
+  }
+
+  wait(2.5s)
+  var notices = List<Text>()
+  while figures(tab)[2] != "0" {
+    notice = tab.texts(css(".banner"))[0]
+    if not notices.has(notice) { notices.push(notice) }
+
+    // That's one line of ordinary text.
+    banner = tab.bounding_box(css(".banner"))
+    expect banner.x == 0.0 and banner.width == 320.0 and banner.height == 20.0
+    expect not banner.overlaps(tab.bounding_box(css(".tally")))
+    wait(1s)
+  }
+
+  trades = ["Fisher", "Barber", "Harper", "Baker", "Lampmaker"]
+  expect notices == trades.map(trade => "{trade} needs every drop from here")
+  expect not tab.is_visible(css(".banner"))
 }
 
 test "a lowered cup isn't gold" {

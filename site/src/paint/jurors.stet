@@ -1,7 +1,7 @@
 // Draws a juror, in their sign or on the floor.
 import browser
 import ../hearing { Hearing }
-import ../last_chance { last_chance, next_to_be_lost }
+import ../last_chance { last_chance, next_to_be_lost, notice_for }
 import ../shade { cup_radius }
 import ../sitting { Sitting }
 import ../trades { Trade }
@@ -102,7 +102,7 @@ pub fn draw_last_chance(pen: CanvasRenderingContext2D, hearing: Hearing) {
 
   // It rises well above the cups, and its banner is below the puddles.
   (top, foot) = (cups_y - 76.0, floor_y + 27.0)
-  notice = inscribe("{shade.trade.name} needs every drop from here")
+  notice = inscribe(notice_for(shade))
   placed(pen, Point(x_at(spot), 0.0), () => {
     for (color, width) in [(colors.soot, 12.0), (colors.ochre, 7.0)] {
       rule(pen, [Point(0.0, top), Point(0.0, foot)], color, width)
