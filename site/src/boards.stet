@@ -9,9 +9,9 @@ pub view ChargeBoard() {
   live jurors = court.trial.jury().size
 
   <section class="board charge">
-    <p class="small-print">"Trial {court.trial.numeral} · Athens, after dark"</p>
-    <h2><Lettering text={court.trial.title}/></h2>
-    <p class="lead">{court.trial.charge()}</p>
+    <p class="small-print">"Trial {court.trial.charge.numeral} · Athens, after dark"</p>
+    <h2><Lettering text={court.trial.charge.title}/></h2>
+    <p class="lead">{court.trial.charge.accusation()}</p>
     <p>
       "The jurors are all dead. " <b>"Hold to speak,"</b>
       " and any shade who catches a cupful will remember your face. "
@@ -37,7 +37,11 @@ pub view VerdictBoard() {
     <p class="small-print">"{@ayes} for {@speaker}, {@nays} against"</p>
     <h2 class.won={court.is_acquitted}><Lettering text={verdict(court.is_acquitted, @nays)}/></h2>
     <p class="lead">
-      if court.is_acquitted { {court.trial.pardon()} } else { {court.trial.sentence()} }
+      if court.is_acquitted {
+        {court.trial.charge.pardon()}
+      } else {
+        {court.trial.charge.sentence()}
+      }
     </p>
     if @nays > 0 { <LostJurors/> }
     <Transcript/>

@@ -71,7 +71,7 @@ test "letting go of the mouse after the verdict doesn't dismiss it" {
 test "the winning timing wins when it's played on the space bar, and leads to the next charge" {
   set_time_limit(120s)
   tab = open_court()
-  win(tab, :figs)
+  win(tab, Trial(1, :figs))
   expect tab.texts(css("h2")) == ["Remembered by all"] and tab.is_visible("5 for you, 0 against")
   expect tab.has_text(css(".lead"), "twelfth") and tab.count(css(".lost")) == 0
   tab.click("Next charge")
@@ -82,7 +82,7 @@ test "winning the last trial ends the night, and another can begin" {
   set_time_limit(240s)
   tab = open_court()
   tab.click("VII, Being Alive, not yet won")
-  win(tab, :living)
+  win(tab, Trial(1, :living))
   expect tab.is_visible("9 for you, 0 against") and tab.has_text(css(".lead"), "repaint")
   tab.click("Another night")
   expect tab.texts(css("h2")) == ["The Sacred Figs"]
@@ -92,7 +92,7 @@ test "a double click on Next charge leaves the charge up, until a click a second
   set_time_limit(120s)
   target = each(css("canvas"), css("#button"))
   tab = open_court()
-  win(tab, :figs)
+  win(tab, Trial(1, :figs))
   tab.double_click("Next charge")
   tab.right_click(css("canvas"))
   expect tab.texts(css("h2, #button")) == ["The Plucked Man", "Call the jury"]
@@ -117,12 +117,12 @@ fn Press.make(self, tab: BrowserTab) {
 test "no press takes a charge down within half a second of the press that put it up" {
   set_time_limit(240s)
   (trial, first, charge) = each(
-    (Trial.living, Press.click, "The Sacred Figs"),
-    (Trial.figs, Press.tap, "The Plucked Man"),
-    (Trial.stump, Press.space, "The Stone Noses"),
+    (Trial(1, :living), Press.click, "The Sacred Figs"),
+    (Trial(1, :figs), Press.tap, "The Plucked Man"),
+    (Trial(1, :stump), Press.space, "The Stone Noses"),
   )
   tab = open_court()
-  tab.click("{trial.numeral}, {trial.title}, not yet won")
+  tab.click("{trial.charge.numeral}, {trial.charge.title}, not yet won")
   win(tab, trial)
   first.make(tab)
   for gap in [0ms, 100ms, 150ms, 250ms] {

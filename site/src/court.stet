@@ -29,7 +29,7 @@ pub table Step | label: Str {
 live saved = storage.slot("record", Record())
 pub live record = @saved.value
 
-pub var sitting = Sitting(@record.first_open() else Trial.figs)
+pub var sitting = Sitting(@record.first_open() else Trial(1, :figs))
 var grips = Set<Grip>()
 
 // When the button put this charge up, if it did.
@@ -46,7 +46,7 @@ pub live step: Step? = match @phase {
   _ if @is_watching => :take_over
   :charge => :summon
   :verdict if not @is_acquitted => :retry
-  :verdict if @trial.next() is none => :begin_again
+  :verdict if @trial.charge == :living => :begin_again
   :verdict => :next_trial
   else => none
 }
@@ -57,7 +57,7 @@ pub fn proceed() {
     :summon => if not is_double_press() { @sitting.summon() }
     :take_over | :retry => start_over(:player)
     :next_trial | :begin_again => {
-      open(@trial.next() else Trial.figs)
+      open(@trial.next())
       @moved_on_at = Clock.monotonic()
     }
   }

@@ -1,5 +1,6 @@
 // The controls above the picture. None is needed to play through the night.
 import icons { Icon }
+import ./charges { Charge }
 import ./court
 import ./sound
 import ./trials { Trial }
@@ -15,7 +16,7 @@ pub view Docket() {
     on.click={return_to_court()}
   >
     <nav aria-label="Trials">
-      for trial in Trial.all { <TrialButton trial={trial}/> }
+      for charge in Charge.all { <TrialButton trial={Trial(court.trial.night, charge)}/> }
     </nav>
     <button class="ghost" on.click={court.start_over(:player)}>
       <Icon name={icons.rotate_ccw}/>"Start over"
@@ -43,10 +44,10 @@ view TrialButton(trial: Trial) {
 
   <button
     class="trial {@standing.name}"
-    aria-label="{trial.numeral}, {trial.title}, {@standing.label}"
+    aria-label="{trial.charge.numeral}, {trial.charge.title}, {@standing.label}"
     aria-current={trial == court.trial}
     on.click={court.open(trial)}
   >
-    {trial.numeral}
+    {trial.charge.numeral}
   </button>
 }

@@ -6,7 +6,7 @@ with test_tabs
 test "a win is kept, and the next visit opens at the next trial" {
   set_time_limit(120s)
   tab = open_court()
-  win(tab, :figs)
+  win(tab, Trial(1, :figs))
   tab.reload()
   expect tab.texts(css("h2")) == ["The Plucked Man"]
   expect tab.is_visible("I, The Sacred Figs, remembered by all")

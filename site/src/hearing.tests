@@ -155,7 +155,7 @@ test "the cups and the minds agree with a plain count" (trial: Trial, press: u8,
   for drop in 0..1200 {
     minds = List.filled_by(
       cups.size,
-      seat => plain_mind(hearing.jury[seat], cups[seat], trial.cupful, drop),
+      seat => plain_mind(hearing.jury[seat], cups[seat], trial.cupful(), drop),
     )
     while hearing.fates.size == drop {
       expect hearing.minds() == minds

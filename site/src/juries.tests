@@ -1,5 +1,5 @@
 import ./shade { cup_radius }
-import ./trials { Trial }
+import ./trials { all_trials }
 
 // The most ticks that it takes, in ten minutes, for this shade's raised cup to be under a spot
 // again.
@@ -19,7 +19,7 @@ test "the weaver's cup is back at the last spot where a drop can reach her withi
 }
 
 test "every cup is back at each end and the middle of its beat within 15 seconds" {
-  for shade in Trial.all[each(0..Trial.all.size)].jury() {
+  for shade in all_trials[each(0..all_trials.size)].jury() {
     (near, far) = (shade.nearest - cup_radius, shade.farthest + cup_radius)
     for spot in [near, (near + far) / 2, far] { expect longest_absence(shade, spot) <= 900 }
   }
@@ -27,7 +27,7 @@ test "every cup is back at each end and the middle of its beat within 15 seconds
 
 // The earlier seat gets a drop that two cups are under.
 test "every jury is seated from the farthest to the nearest" {
-  jury = Trial.all[each(0..Trial.all.size)].jury()
+  jury = all_trials[each(0..all_trials.size)].jury()
   for seat in 1..jury.size {
     expect jury[seat].nearest < jury[seat - 1].nearest
     expect jury[seat].farthest < jury[seat - 1].farthest
@@ -35,5 +35,5 @@ test "every jury is seated from the farthest to the nearest" {
 }
 
 test "the juries are the size that they were when the players' votes were saved" {
-  expect Trial.all.map(trial => trial.jury().size) == [5, 5, 3, 7, 7, 7, 9]
+  expect all_trials.map(trial => trial.jury().size) == [5, 5, 3, 7, 7, 7, 9]
 }

@@ -1,5 +1,7 @@
+import ./trials { Trial }
+
 test "the summons, each vote and the verdict are played once, and then there's silence" {
-  var sitting = Sitting(:figs), plucks = 0
+  var sitting = Sitting(Trial(1, :figs)), plucks = 0
   sitting.summon()
   for _ in 0..2000 {
     sitting.tick(true)
@@ -13,8 +15,8 @@ test "the summons, each vote and the verdict are played once, and then there's s
 
 test "a tune rises for a vote or an acquittal, and falls for a lost juror or a guilty verdict" {
   // Each begins with the summons, which falls.
-  expect tunes_in(Sitting(:figs)) == "down up up down down down down"
-  expect tunes_in(Sitting(:figs, speaker: :speechwriter)) == "down up up up up up up"
+  expect tunes_in(Sitting(Trial(1, :figs))) == "down up up down down down down"
+  expect tunes_in(Sitting(Trial(1, :figs), speaker: :speechwriter)) == "down up up up up up up"
 }
 
 // Which way each tune goes, when the button is held throughout.

@@ -1,7 +1,7 @@
 // The best that the player has done in each trial, which the browser keeps.
 import json { Json }
 import ./hearing { majority_of }
-import ./trials { Trial }
+import ./trials { Trial, all_trials }
 
 pub table Standing | label: Str {
   open             | "not yet won"
@@ -20,13 +20,13 @@ pub Record is Json
 
 pub fn Record.new() -> Record { Record {} }
 
-pub fn Record.best(self, trial: Trial) -> Int { @best_votes.get(trial.name) else 0 }
+pub fn Record.best(self, trial: Trial) -> Int { @best_votes.get(trial.charge.name) else 0 }
 
 pub fn Record.add(edit self, trial: Trial, votes: Int) {
   claim @best(trial) == max(votes, old @best(trial))
   claim every other: Trial { other == trial or @best(other) == (old self).best(other) }
 
-  if votes > @best(trial) { @best_votes[trial.name] = votes }
+  if votes > @best(trial) { @best_votes[trial.charge.name] = votes }
 }
 
 pub fn Record.standing(self, trial: Trial) -> Standing {
@@ -42,25 +42,25 @@ pub fn Record.standing(self, trial: Trial) -> Standing {
 pub fn Record.first_open(self) -> Trial? {
   claim if result is some(first) { @standing(first) == :open }
   claim every trial: Trial {
-    if @standing(trial) == :open { result is some(first) and Int(first) <= Int(trial) }
+    if @standing(trial) == :open { result is some(first) and first.place() <= trial.place() }
   }
 
-  Trial.all.first_where(trial => @standing(trial) == :open)
+  all_trials.first_where(trial => @standing(trial) == :open)
 }
 
 test "a trial is closed by a majority, and not before" {
   var record = Record {}
   for (votes, standing) in [(2, Standing.open), (3, Standing.acquitted), (5, Standing.unanimous)] {
-    record.add(:figs, votes)
-    expect record.standing(:figs) == standing
+    record.add(Trial(1, :figs), votes)
+    expect record.standing(Trial(1, :figs)) == standing
   }
 
-  expect record.first_open() == Trial.rooster
+  expect record.first_open() == Trial(1, :rooster)
 }
 
 test "a bare majority is enough to move on, and a night that's all won has no open trial" {
   var record = Record {}
-  for trial in Trial.all {
+  for trial in all_trials {
     expect record.first_open() == trial
     record.add(trial, majority_of(trial.jury().size))
   }

@@ -20,7 +20,7 @@ pub type Sitting {
   // When each seat made up its mind, by the hearing's clock.
   decided_at: Map<Int, Int> = Map(),
 }
-  claim @hearing.jury == @trial.jury() and @hearing.cupful == @trial.cupful
+  claim @hearing.jury == @trial.jury() and @hearing.cupful == @trial.cupful()
   // The jar is full until the jury is down.
   claim if @phase is :charge | :summons { @hearing.water() == jarful and @hearing.clock == 0 }
   // The votes are counted as soon as the whole jar is in cups or on the floor, and no sooner.

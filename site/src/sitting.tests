@@ -1,9 +1,11 @@
+import ./trials { all_trials }
+
 fn Sitting.run(edit self, ticks: Int, is_held: Bool) {
   for _ in 0..ticks { @tick(is_held) }
 }
 
 test "no water runs until the jury is down" {
-  var sitting = Sitting(:figs)
+  var sitting = Sitting(Trial(1, :figs))
   sitting.run(500, is_held: true)
   sitting.summon()
   sitting.run(120, is_held: true)
@@ -14,7 +16,7 @@ test "no water runs until the jury is down" {
 }
 
 test "the verdict comes two seconds after the last drop is down" {
-  var sitting = Sitting(:figs)
+  var sitting = Sitting(Trial(1, :figs))
   sitting.summon()
   sitting.run(120 + 1200 + 54 + 119, is_held: true)
   expect sitting.phase == :count
@@ -23,7 +25,7 @@ test "the verdict comes two seconds after the last drop is down" {
 }
 
 test "the speechwriter wins, whatever the button does" {
-  var sitting = Sitting(Trial.all[each(0..Trial.all.size)], speaker: :speechwriter)
+  var sitting = Sitting(all_trials[each(0..all_trials.size)], speaker: :speechwriter)
   sitting.summon()
   sitting.run(120 * ticks_per_second, is_held: each(true, false))
   expect sitting.phase == :verdict and sitting.hearing.has_majority()
@@ -46,7 +48,7 @@ test "the same presses give the same hearing, with or without the ceremony" (
 }
 
 test "a juror's decision is timed from the tick on which it was made" {
-  var sitting = Sitting(:figs)
+  var sitting = Sitting(Trial(1, :figs))
   sitting.summon()
   while sitting.hearing.mind(0) == :undecided {
     expect sitting.since_decided(0) is none

@@ -1,15 +1,15 @@
 // What you say. A speech is spread over the whole jar, and each word rides on one drop.
 import ./hearing { Hearing }
 import ./jar { jarful }
-import ./trials { Trial }
+import ./charges { Charge }
 
 pub data Word { key drop: Int, text: Text }
 
-const speeches: List<List<Word>> = Trial.all.map(trial => spread(speech(trial)))
+const speeches: List<List<Word>> = Charge.all.map(charge => spread(speech(charge)))
 
 // The words that have left the jar.
-pub fn spoken(trial: Trial, hearing: Hearing) -> List<Word> {
-  speeches[Int(trial)].filter(word => word.drop < hearing.poured_at.size)
+pub fn spoken(charge: Charge, hearing: Hearing) -> List<Word> {
+  speeches[Int(charge)].filter(word => word.drop < hearing.poured_at.size)
 }
 
 pub fn Word.is_heard(self, hearing: Hearing) -> Bool { hearing.fates.get(@drop) is some(:cup(_)) }
@@ -25,8 +25,8 @@ fn spread(text: Str) -> List<Word> {
   words
 }
 
-fn speech(trial: Trial) -> Str {
-  match trial {
+fn speech(charge: Charge) -> Str {
+  match charge {
     :figs => """
       Shades of Athens, look at my face! You knew it when it was small and sticky. I do not deny
       the figs. They hung over the wall, and I stood under it, yawning. Is it a crime to yawn? Is

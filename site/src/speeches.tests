@@ -1,3 +1,5 @@
+import ./trials { Trial }
+
 expect spread("I am sorry").map(word => word.drop) == [0, 240, 600]
 
 test "a speech begins with the first drop, and ends in the last half second" {
@@ -7,7 +9,7 @@ test "a speech begins with the first drop, and ends in the last half second" {
 }
 
 test "nothing is said until water leaves the jar" {
-  var hearing = Trial.figs.open()
+  var hearing = Trial(1, :figs).open()
   hearing.tick(false)
   expect spoken(:figs, hearing).is_empty()
   hearing.tick(true)

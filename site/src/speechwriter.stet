@@ -3,7 +3,7 @@
 import ./hearing { Hearing, fate_at, mind_of }
 import ./jar { flight_ticks, jarful, reach_of_drop, ticks_per_second }
 import ./shade { Shade }
-import ./trials { Trial }
+import ./trials { Trial, all_trials }
 
 // No press or pause is shorter than this, so that a hand could follow the timing.
 const breath = ticks_per_second / 4
@@ -19,17 +19,17 @@ pub data Timing { holds: List<Hold> = [] }
 pub fn Timing.is_held(self, clock: Int) -> Bool { @holds.any(hold => hold.from <= clock < hold.to) }
 
 // Each cup is offered a breath more than it holds, which leaves room for a little clumsiness.
-const timings: List<Timing> = Trial.all.map(trial => plan(trial.jury(), trial.cupful + breath))
+const timings: List<Timing> = all_trials.map(trial => plan(trial.jury(), trial.cupful() + breath))
 
-pub fn winning_timing(trial: Trial) -> Timing { timings[Int(trial)] }
+pub fn winning_timing(trial: Trial) -> Timing { timings[trial.place()] }
 
-const rehearsals: List<Hearing> = Trial.all.map(trial => play(trial, winning_timing(trial)))
+const rehearsals: List<Hearing> = all_trials.map(trial => play(trial, winning_timing(trial)))
 
 // A Hearing's own claims tie its votes to the times when its drops were poured, so one that's been
 // won is itself the evidence, whatever made it.
 pub proof fn every_trial_has_a_winning_timing(trial: Trial) {
-  spec heard = rehearsals[Int(trial)]
-  claim heard.jury == trial.jury() and heard.cupful == trial.cupful
+  spec heard = rehearsals[trial.place()]
+  claim heard.jury == trial.jury() and heard.cupful == trial.cupful()
   claim heard.is_over()
   claim 2 * heard.votes() > trial.jury().size
 }

@@ -70,7 +70,7 @@ test "a shade stands where the rules put it, with a gold cup that shows its wate
   tab.key_down("space")
   wait(7s)
 
-  var hearing = Trial.figs.open()
+  var hearing = Trial(1, :figs).open()
   for _ in 0..420 { hearing.tick(true) }
   potter = hearing.jury[1]
   expect potter.is_cup_raised(420) and hearing.cups[1] == 69
@@ -91,7 +91,7 @@ test "the gold post shows in front of a cup, and the page says what it means" {
   tab = open_court()
   tab.click("III, The Olive Stump, not yet won")
   call_jury(tab)
-  oarsman = Trial.stump.jury()[0]
+  oarsman = Trial(1, :stump).jury()[0]
   var clock = 0
   while not [625, 665].all(spot => oarsman.is_under(spot, clock)) {
     clock += 6
@@ -110,7 +110,7 @@ test "the gold post stands where the rules put it, until nobody is undecided" {
   tab.set_frame_rate(4)
   wait(1s)
   call_jury(tab)
-  var hearing = Trial.figs.open(), places = List<Int>()
+  var hearing = Trial(1, :figs).open(), places = List<Int>()
   while next_to_be_lost(hearing) is some(seat) {
     x = 1010 - last_chance(hearing, seat)
     if not places.has(x) { places.push(x) }
@@ -162,7 +162,7 @@ test "a lowered cup isn't gold" {
   tab = open_court()
   call_jury(tab)
   wait(8.5s)
-  potter = Trial.figs.jury()[1]
+  potter = Trial(1, :figs).jury()[1]
   expect not potter.is_cup_raised(510)
 
   // A lowered cup's rim is 12 nearer to its shade, and 96 above the floor. This is its lid.
@@ -173,7 +173,7 @@ test "a lowered cup isn't gold" {
 test "a cup is drawn trembling before it's lowered" {
   tab = open_court()
   call_jury(tab)
-  potter = Trial.figs.jury()[1]
+  potter = Trial(1, :figs).jury()[1]
 
   // His cup is steady at tick 402, and at 420 its stem has swung out toward the jar.
   wait(6.7s)

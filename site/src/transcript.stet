@@ -2,7 +2,7 @@
 import ./court
 import ./speeches { spoken }
 
-live words = spoken(court.trial, court.sitting.hearing)
+live words = spoken(court.trial.charge, court.sitting.hearing)
 
 pub view Transcript() {
   <p class="transcript">

@@ -1,66 +1,32 @@
-// The night's seven trials.
+// A trial is one charge, as it's heard on one night.
+import ./charges { Charge }
 import ./hearing { Cupful, Hearing }
-import ./juries
 import ./shade { Shade }
 
-pub table Trial | numeral: Str | title: Str          | cupful: Cupful {
-  figs          | "I"          | "The Sacred Figs"   | 80
-  rooster       | "II"         | "The Plucked Man"   | 105
-  stump         | "III"        | "The Olive Stump"   | 210
-  noses         | "IV"         | "The Stone Noses"   | 90
-  snoring       | "V"          | "The Tragic Snore"  | 100
-  moon          | "VI"         | "The Moon Insulted" | 95
-  living        | "VII"        | "Being Alive"       | 95
-}
+pub const last_night = 1
 
-pub fn Trial.charge(self) -> Str {
-  match self {
-    :figs => "You are charged with eating eleven figs that belonged to the goddess."
-    :rooster => "You are charged with plucking a rooster and enrolling it as a citizen."
-    :stump => "You are charged with moving a holy stump. The jury is small, and very thirsty."
-    :noses => "You are charged with knocking the nose off every statue in the street."
-    :snoring => "You are charged with snoring through a tragedy. The jury was the chorus."
-    :moon => "You are charged with calling the moon a rock, and within her hearing."
-    :living => "You are charged with going on living without them."
-  }
-}
+pub type Night = Int where 1 <= it <= last_night
 
-pub fn Trial.pardon(self) -> Str {
-  match self {
-    :figs => "The court finds that the figs fell. Someone slips you a twelfth."
-    :rooster => "You go free, and the rooster is called for jury service."
-    :stump => "The stool is declared holy. You may keep it, but you may not sit."
-    :noses => "The court rules that statues are meant to look like that."
-    :snoring => "The chorus admits that it was asleep as well."
-    :moon => "The moon lets it go, and walks you home."
-    :living => "They give you leave to go on. In the morning, you repaint their signs."
-  }
-}
+pub data Trial { night: Night, charge: Charge }
 
-pub fn Trial.sentence(self) -> Str {
-  match self {
-    :figs => "You are to stand in the orchard as a scarecrow until harvest."
-    :rooster => "You are to put every feather back where you found it."
-    :stump => "You are to sit in the field and be the stump."
-    :noses => "The court will take yours, as a first payment."
-    :snoring => "You are to see the other two hundred plays."
-    :moon => "You are banished to wherever it is cloudy."
-    :living => "Nobody can place you. They start on a sign, and leave the trade blank."
-  }
-}
+pub fn Trial.new(night: Night, charge: Charge) -> Trial { Trial { night, charge } }
 
-pub fn Trial.jury(self) -> List<Shade> {
-  match self {
-    :figs => juries.figs
-    :rooster => juries.rooster
-    :stump => juries.stump
-    :noses => juries.noses
-    :snoring => juries.snoring
-    :moon => juries.moon
-    :living => juries.living
-  }
-}
+pub const trial_count = 7 * last_night
 
-pub fn Trial.open(self) -> Hearing { Hearing(@jury(), @cupful) }
+// Where a trial comes in the month.
+pub type Place = Int where 0 <= it < trial_count
 
-pub fn Trial.next(self) -> Trial? { Trial.all.get(Int(self) + 1) }
+pub fn Trial.place(self) -> Place { (@night - 1) * 7 + Int(@charge) }
+
+pub fn trial_at(place: Place) -> Trial { Trial(place / 7 + 1, Charge.all[place % 7]) }
+
+pub const all_trials: List<Trial> = List.filled_by(trial_count, place => trial_at(place))
+
+// The first night follows the last.
+pub fn Trial.next(self) -> Trial { trial_at((@place() + 1) % trial_count) }
+
+pub fn Trial.jury(self) -> List<Shade> { @charge.first_jury() }
+
+pub fn Trial.cupful(self) -> Cupful { @charge.first_cupful }
+
+pub fn Trial.open(self) -> Hearing { Hearing(@jury(), @cupful()) }

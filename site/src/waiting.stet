@@ -2,7 +2,7 @@
 // build watches one round of each, and the proof carries that to any later time.
 import ./jar { ticks_per_second }
 import ./shade { Shade, cup_radius }
-import ./trials { Trial }
+import ./trials { Trial, all_trials }
 
 const longest_wait = 15 * ticks_per_second
 
@@ -15,7 +15,7 @@ type Round { shade: Shade, ticks: Int }
   }
 
 // A badly tuned shade has no round, and then `stet prove` fails.
-const rounds: List<List<Round>> = Trial.all.map(trial => trial.jury().filter_map(watch))
+const rounds: List<List<Round>> = all_trials.map(trial => trial.jury().filter_map(watch))
 
 // However long the player has waited, and wherever a drop could reach the cup.
 pub proof fn no_cup_is_away_for_long(trial: Trial, seat: Size, spot: Int, now: Size) {
@@ -23,7 +23,7 @@ pub proof fn no_cup_is_away_for_long(trial: Trial, seat: Size, spot: Int, now: S
   claim comes_soon(trial.jury()[seat], spot, now)
 
   every_juror_has_a_round(trial, seat)
-  round_brings_cup(rounds[Int(trial)][seat], spot, now)
+  round_brings_cup(rounds[trial.place()][seat], spot, now)
 }
 
 spec fn is_on_beat(shade: Shade, spot: Int) -> Bool {
@@ -36,7 +36,8 @@ spec fn comes_soon(shade: Shade, spot: Int, now: Size) -> Bool {
 
 proof fn every_juror_has_a_round(trial: Trial, seat: Size) {
   require seat < trial.jury().size
-  claim seat < rounds[Int(trial)].size and rounds[Int(trial)][seat].shade == trial.jury()[seat]
+  claim seat < rounds[trial.place()].size
+    and rounds[trial.place()][seat].shade == trial.jury()[seat]
 }
 
 proof fn round_brings_cup(round: Round, spot: Int, now: Size) {

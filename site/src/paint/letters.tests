@@ -1,3 +1,4 @@
+import ../charges { Charge }
 import ../jar { jarful }
 import ../speeches { spoken }
 import ../trades { Trade }
@@ -11,8 +12,8 @@ expect not can_letter("11 figs")
 expect Trade.all.all(trade => can_letter(trade.name) and can_letter(trade.memory))
 
 test "the alphabet has every letter of every title and speech" {
-  trial = Trial.all[each(0..Trial.all.size)]
-  var hearing = trial.open()
+  charge = Charge.all[each(0..Charge.all.size)]
+  var hearing = Trial(1, charge).open()
   for _ in 0..jarful { hearing.tick(true) }
-  expect can_letter(trial.title) and spoken(trial, hearing).all(word => can_letter(word.text))
+  expect can_letter(charge.title) and spoken(charge, hearing).all(word => can_letter(word.text))
 }

@@ -1,11 +1,11 @@
 import ../hearing { Hearing }
 import ../jar { reach_of_drop }
 import ../sitting { Phase }
-import ../trials { Trial }
+import ../trials { Trial, all_trials }
 import ./arc { point_on_arc }
 
 test "a drop is caught just when it's drawn meeting an open cup" {
-  var sitting = Sitting(Trial.all[each(0..Trial.all.size)])
+  var sitting = Sitting(all_trials[each(0..all_trials.size)])
   sitting.summon()
   while sitting.phase != :verdict {
     drop = sitting.hearing.fates.size
@@ -23,7 +23,7 @@ test "a drop is caught just when it's drawn meeting an open cup" {
 }
 
 test "everyone is down when the speech begins, and back in their sign by the verdict" {
-  var sitting = Sitting(:living)
+  var sitting = Sitting(Trial(1, :living))
   sitting.summon()
   for (phase, descent) in [(Phase.pleading, 1.0), (Phase.verdict, 0.0)] {
     while sitting.phase != phase { sitting.tick(true) }
@@ -32,7 +32,7 @@ test "everyone is down when the speech begins, and back in their sign by the ver
 }
 
 test "a gold cup trembles just when a drop that's asked for now would find it lowered" {
-  var sitting = Sitting(Trial.all[each(0..Trial.all.size)])
+  var sitting = Sitting(all_trials[each(0..all_trials.size)])
   sitting.summon()
   while sitting.phase != :pleading { sitting.tick(false) }
 
@@ -48,7 +48,7 @@ test "a gold cup trembles just when a drop that's asked for now would find it lo
 }
 
 test "from the summons to the verdict, a gold cup that it's too late to pour for is never still" {
-  var sitting = Sitting(Trial.all[each(0..Trial.all.size)])
+  var sitting = Sitting(all_trials[each(0..all_trials.size)])
   flight = landing_of_next_drop(sitting.hearing)
   sitting.summon()
   while sitting.phase != :verdict {
@@ -69,7 +69,7 @@ fn landing_of_next_drop(take hearing: Hearing) -> Int {
 }
 
 test "a trembling cup rocks both ways, far enough to see, in each sixth of a second" {
-  var sitting = Sitting(:figs), tilts = List<F64>()
+  var sitting = Sitting(Trial(1, :figs)), tilts = List<F64>()
   sitting.summon()
 
   // The baker lowers his cup at 300.
@@ -84,7 +84,7 @@ test "a trembling cup rocks both ways, far enough to see, in each sixth of a sec
 }
 
 test "the potter's cup, which he lowers at tick 40, trembles while the jury comes down" {
-  var sitting = Sitting(:noses)
+  var sitting = Sitting(Trial(1, :noses))
   sitting.summon()
   for _ in 0..100 { sitting.tick(false) }
   potter = Pose(sitting, 2)

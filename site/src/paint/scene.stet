@@ -37,7 +37,7 @@ pub fn Scenery.draw(self, pen: CanvasRenderingContext2D, sitting: Sitting, secon
   if sitting.phase == :pleading { jurors.draw_last_chance(pen, hearing) }
   if sitting.phase != :charge { stream.draw_aim(pen, hearing) }
   stream.draw(pen, hearing)
-  for word in spoken(sitting.trial, hearing) { words.draw(pen, word, hearing) }
+  for word in spoken(sitting.trial.charge, hearing) { words.draw(pen, word, hearing) }
   for seat in 0..hearing.jury.size { jurors.draw_remark(pen, sitting, seat) }
 
   @wear.draw(pen)
