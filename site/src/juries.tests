@@ -1,3 +1,4 @@
+import ./charges { Charge }
 import ./shade { cup_radius }
 import ./trials { all_trials }
 
@@ -27,11 +28,60 @@ test "every cup is back at each end and the middle of its beat within 15 seconds
 
 // The earlier seat gets a drop that two cups are under.
 test "every jury is seated from the farthest to the nearest" {
-  jury = all_trials[each(0..all_trials.size)].jury()
-  for seat in 1..jury.size {
-    expect jury[seat].nearest < jury[seat - 1].nearest
-    expect jury[seat].farthest < jury[seat - 1].farthest
+  expect is_seated_in_order(all_trials[each(0..all_trials.size)].jury())
+}
+
+pub fn is_seated_in_order(jury: [Shade]) -> Bool {
+  all_neighbors(jury, (far, near) => near.nearest < far.nearest and near.farthest < far.farthest)
+}
+
+test "every jury keeps its charge's character" {
+  trial = all_trials[each(0..all_trials.size)]
+  expect keeps_character(trial.jury(), trial.charge)
+}
+
+// Nobody is quicker than the fisher of the first night's last trial, or in trial I than its potter.
+pub fn keeps_character(jury: [Shade], charge: Charge) -> Bool {
+  is_arranged = match charge {
+    :figs => all_neighbors(jury, (far, near) => near.farthest < far.nearest)
+      and jury.all(shade => shade.raised >= 3 * shade.lowered)
+    :rooster | :noses | :living =>
+      all_neighbors(jury, (far, near) => near.farthest + 10 >= far.nearest)
+    :stump => jury.all(shade => shade.farthest - shade.nearest >= 270)
+    :snoring => is_chorus(jury)
+    :moon =>
+      jury[..3].all(far => far.nearest >= 520) and jury[3..].all(near => near.farthest <= 420)
   }
+
+  limit = top_speed(if charge == :figs { figs[1] } else { living[3] })
+  is_arranged and jury.all(shade => top_speed(shade) <= limit)
+}
+
+// They keep the same time, and their cups rise in a wave.
+fn is_chorus(jury: [Shade]) -> Bool {
+  lag = jury[1].head_start - jury[0].head_start
+  lag > 0 and all_neighbors(jury, (far, near) => {
+    is_in_step = (far.lap, far.raised, far.lowered) == (near.lap, near.raised, near.lowered)
+    is_in_step and near.head_start == far.head_start + lag
+  })
+}
+
+// The most that a shade moves in a quarter of a second.
+fn top_speed(shade: Shade) -> Int {
+  var most = 0
+  for clock in 0..shade.lap {
+    most = max(most, (shade.distance(clock + 15) - shade.distance(clock)).abs())
+  }
+
+  most
+}
+
+fn all_neighbors(jury: [Shade], are_fine: fn(Shade, Shade) -> Bool) -> Bool {
+  for seat in 1..jury.size {
+    if not are_fine(jury[seat - 1], jury[seat]) { return false }
+  }
+
+  true
 }
 
 test "the juries are the size that they were when the players' votes were saved" {

@@ -19,11 +19,13 @@ pub data Timing { holds: List<Hold> = [] }
 pub fn Timing.is_held(self, clock: Int) -> Bool { @holds.any(hold => hold.from <= clock < hold.to) }
 
 // Each cup is offered a breath more than it holds, which leaves room for a little clumsiness.
-const timings: List<Timing> = all_trials.map(trial => plan(trial.jury(), trial.cupful() + breath))
+pub fn timing_for(hearing: Hearing) -> Timing { plan(hearing.jury, hearing.cupful + breath) }
+
+const timings: List<Timing> = all_trials.map(trial => timing_for(trial.open()))
 
 pub fn winning_timing(trial: Trial) -> Timing { timings[trial.place()] }
 
-const rehearsals: List<Hearing> = all_trials.map(trial => play(trial, winning_timing(trial)))
+const rehearsals: List<Hearing> = all_trials.map(trial => play(trial.open(), winning_timing(trial)))
 
 // A Hearing's own claims tie its votes to the times when its drops were poured, so one that's been
 // won is itself the evidence, whatever made it.
@@ -35,8 +37,7 @@ pub proof fn every_trial_has_a_winning_timing(trial: Trial) {
 }
 
 // Follows the timing, and then leaves long enough for a whole jar to run out.
-fn play(trial: Trial, timing: Timing) -> Hearing {
-  var hearing = trial.open()
+pub fn play(take hearing: Hearing, timing: Timing) -> Hearing {
   last_release = timing.holds.last()?.to else 0
   for clock in 0..last_release + jarful + 2 * flight_ticks { hearing.tick(timing.is_held(clock)) }
 

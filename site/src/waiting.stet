@@ -67,6 +67,8 @@ proof fn same_remainder(start: Int, times: Int, ticks: Int, period: Int) {
   claim (start + times * ticks) % period == start % period
 }
 
+pub fn has_round(shade: Shade) -> Bool { watch(shade) is not none }
+
 fn watch(shade: Shade) -> Round? {
   lengths = List.filled_by(longest_wait, tick => tick + 1)
   ticks = try lengths.first_where(length => repeats_after(shade, length))
