@@ -29,13 +29,13 @@ test "each vote is saved as it's won, and two tabs that plead at once both keep 
   expect first.stored(:local, "record") == `{"best_votes":{"figs":2,"stump":1}}`
 }
 
-test "when every trial has been won, the night begins again" {
+test "when every trial of a night has been won, the next night begins" {
   tab = open_court()
   votes = `{"figs":3,"rooster":3,"stump":3,"noses":4,"snoring":4,"moon":4,"living":5}`
   tab.store(:local, "record", "\{\"best_votes\":{votes}}")
   tab.reload()
   expect tab.texts(css("h2")) == ["The Sacred Figs"]
-  expect tab.texts(css(".trial.unanimous")) == ["III"] and tab.count(css(".trial.acquitted")) == 6
+  expect tab.count(css(".trial.open")) == 7
 }
 
 test "a record that can't be read is a fresh start" {

@@ -1,5 +1,6 @@
 import ./charges { Charge }
 import ./shade { cup_radius }
+import ./trades { Trade }
 import ./trials { all_trials }
 
 // The most ticks that it takes, in ten minutes, for this shade's raised cup to be under a spot
@@ -85,5 +86,44 @@ fn all_neighbors(jury: [Shade], are_fine: fn(Shade, Shade) -> Bool) -> Bool {
 }
 
 test "the juries are the size that they were when the players' votes were saved" {
-  expect all_trials.map(trial => trial.jury().size) == [5, 5, 3, 7, 7, 7, 9]
+  for night in all_trials.chunks(7) {
+    expect night.map(trial => trial.jury().size) == [5, 5, 3, 7, 7, 7, 9]
+  }
+}
+
+pub fn trades_of(jury: [Shade]) -> List<Trade> { jury.map(shade => shade.trade) }
+
+test "the thirty nights give each charge thirty lists of trades, of beats and of rhythms" {
+  charge = Charge.all[each(0..Charge.all.size)]
+  month = all_trials.filter(trial => trial.charge == charge).map(trial => trial.jury())
+  expect month.size == 30
+  for later, jury in month {
+    expect not month[..later].any(earlier => are_alike(earlier, jury))
+  }
+}
+
+pub fn are_alike(a: [Shade], b: [Shade]) -> Bool {
+  trades_of(a) == trades_of(b) or a.map(beat) == b.map(beat) or a.map(rhythm) == b.map(rhythm)
+}
+
+fn beat(shade: Shade) -> (Int, Int) { (shade.nearest, shade.farthest) }
+
+fn rhythm(shade: Shade) -> (Int, Int, Int) { (shade.lap, shade.raised, shade.lowered) }
+
+test "the first night's juries are the ones that were tuned by hand" {
+  first_night = all_trials[..7].map(trial => trial.jury())
+  expect first_night == [figs, rooster, stump, noses, snoring, moon, living]
+}
+
+// A change to a first jury, the lottery or Stet's random numbers would redraw the whole month.
+test "the month's juries are the ones that players have met" {
+  var checksum = 0
+  for shade in all_trials.flat_map(trial => trial.jury()) {
+    Shade { trade, nearest, farthest, lap, raised, lowered, head_start } = shade
+    for number in [Int(trade), nearest, farthest, lap, raised, lowered, head_start] {
+      checksum = (checksum * 10_007 + number) % 1_000_000_007
+    }
+  }
+
+  expect checksum == 706_106_079
 }

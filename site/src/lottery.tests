@@ -1,16 +1,24 @@
 // The search for fair lots. Nothing trusts it, since the juries that it finds are proved and
 // tested.
 import ./hearing { Cupful, Hearing, majority_of }
-import ./juries { is_seated_in_order, keeps_character }
-import ./speechwriter { Timing, clumsy_losses, play, timing_for, unbroken_hold }
+import ./juries { are_alike, is_seated_in_order, keeps_character, trades_of }
+import ./lots { lots }
+import ./speechwriter { Timing, clumsy_losses, play, timing_for, unbroken_hold, winning_timing }
+import ./trials { Trial }
 import ./waiting { has_round }
 
-// The first lot from this one on that gives a fair jury, on whom yesterday's timing is wasted.
-fn next_fair_lot(from: Int, charge: Charge, cupful: Cupful, yesterday: Timing) -> Int {
-  var lot = from
-  while not is_fair(Hearing(draw_jury(charge, lot), cupful), charge, yesterday) { lot += 1 }
-
-  lot
+// The first lot after yesterday's that gives a fair jury, unlike any earlier night's.
+fn next_fair_lot(trial: Trial) -> Int {
+  Trial { night, charge } = trial
+  earlier = List.filled_by(night - 1, i => Trial(i + 1, charge).jury())
+  yesterday = winning_timing(Trial(night - 1, charge))
+  var lot = if night == 2 { 0 } else { lots[night - 3][Int(charge)] + 1 }
+  loop {
+    hearing = Hearing(draw_jury(charge, lot), trial.cupful())
+    is_new = not earlier.any(jury => are_alike(jury, hearing.jury))
+    if is_new and is_fair(hearing, charge, yesterday) { return lot }
+    lot += 1
+  }
 }
 
 // This asks for more than the rules do, so that no jury only just passes. The quick checks are
@@ -42,7 +50,7 @@ test "any lot gives a full jury of different trades, inside the picture" (
 ) {
   jury = draw_jury(charge, lot)
   expect jury.size == charge.first_jury().size
-  expect Set.of(jury.map(shade => shade.trade)).size == jury.size
+  expect Set.of(trades_of(jury)).size == jury.size
   for shade in jury {
     expect 20 <= shade.nearest < shade.farthest <= 910
 
@@ -58,4 +66,10 @@ test "the search passes each first jury, unless yesterday's timing wins or its c
   expect is_fair(hearing, charge, Timing {})
   expect not is_fair(hearing, charge, timing_for(hearing))
   expect not is_fair(Hearing(charge.first_jury(), 20), charge, Timing {})
+}
+
+test "the search finds the third night's lots from the second's" {
+  set_time_limit(120s)
+  charge = Charge.all[each(0..Charge.all.size)]
+  expect next_fair_lot(Trial(3, charge)) == lots[1][Int(charge)]
 }

@@ -9,7 +9,6 @@ pub table Standing | label: Str {
   unanimous        | "remembered by all"
 }
 
-// The votes are kept by the trial's name, so that trials can be added or reordered.
 pub type Record { best_votes: Map<Text, Int> = Map() }
   // Playing again never costs anyone a verdict.
   claim every method {
@@ -20,13 +19,19 @@ pub Record is Json
 
 pub fn Record.new() -> Record { Record {} }
 
-pub fn Record.best(self, trial: Trial) -> Int { @best_votes.get(trial.charge.name) else 0 }
+// The first night's keys are the ones from when it was the only night. Every night is in the one
+// map, so a tab that still has that page open keeps the later nights' votes when it saves.
+fn key_of(trial: Trial) -> Text {
+  if trial.night == 1 { trial.charge.name } else { "{trial.charge.name} {trial.night}" }
+}
+
+pub fn Record.best(self, trial: Trial) -> Int { @best_votes.get(key_of(trial)) else 0 }
 
 pub fn Record.add(edit self, trial: Trial, votes: Int) {
   claim @best(trial) == max(votes, old @best(trial))
   claim every other: Trial { other == trial or @best(other) == (old self).best(other) }
 
-  if votes > @best(trial) { @best_votes[trial.charge.name] = votes }
+  if votes > @best(trial) { @best_votes[key_of(trial)] = votes }
 }
 
 pub fn Record.standing(self, trial: Trial) -> Standing {
@@ -58,7 +63,7 @@ test "a trial is closed by a majority, and not before" {
   expect record.first_open() == Trial(1, :rooster)
 }
 
-test "a bare majority is enough to move on, and a night that's all won has no open trial" {
+test "a bare majority is enough to move on, and a month that's all won has no open trial" {
   var record = Record {}
   for trial in all_trials {
     expect record.first_open() == trial

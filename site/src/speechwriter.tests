@@ -6,6 +6,20 @@ test "the speechwriter wins every vote in every trial" {
   expect play(trial.open(), winning_timing(trial)).votes() == trial.jury().size
 }
 
+test "the timing from the night before loses, even with the button then held until the jar is dry" {
+  before = all_trials[each(0..all_trials.size)]
+  trial = Trial(before.night % 30 + 1, before.charge)
+
+  // Someone who copies what they saw doesn't pause after the last vote, since the water ran on.
+  planned = winning_timing(before).holds
+  seen = play(before.open(), winning_timing(before)).poured_at.map(to => Hold { from: to - 1, to })
+  for holds in [planned, seen] {
+    rest = unbroken_hold(holds[holds.size - 1].to).holds
+    hearing = play(trial.open(), Timing { holds: holds + rest })
+    expect hearing.is_over() and not hearing.has_majority()
+  }
+}
+
 // The hold goes on until the jar is dry.
 pub fn unbroken_hold(from: Int) -> Timing { Timing { holds: [Hold { from, to: from + jarful }] } }
 

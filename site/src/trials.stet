@@ -1,9 +1,11 @@
 // A trial is one charge, as it's heard on one night.
 import ./charges { Charge }
 import ./hearing { Cupful, Hearing }
+import ./lots { lots }
+import ./lottery { draw_jury }
 import ./shade { Shade }
 
-pub const last_night = 1
+pub const last_night = 30
 
 pub type Night = Int where 1 <= it <= last_night
 
@@ -25,8 +27,24 @@ pub const all_trials: List<Trial> = List.filled_by(trial_count, place => trial_a
 // The first night follows the last.
 pub fn Trial.next(self) -> Trial { trial_at((@place() + 1) % trial_count) }
 
-pub fn Trial.jury(self) -> List<Shade> { @charge.first_jury() }
+// The juries are drawn once, when the page is built, so every player meets the same ones.
+const juries: List<List<Shade>> = all_trials.map(trial => {
+  if trial.night == 1 { return trial.charge.first_jury() }
+  draw_jury(trial.charge, lots[trial.night - 2][Int(trial.charge)])
+})
 
-pub fn Trial.cupful(self) -> Cupful { @charge.first_cupful }
+pub fn Trial.jury(self) -> List<Shade> { juries[@place()] }
+
+// The dead grow thirstier.
+pub fn Trial.cupful(self) -> Cupful {
+  claim result - @charge.first_cupful
+    == if @night <= 10 { 0 } else if @night <= 20 { 5 } else { 10 }
+
+  @charge.first_cupful + (@night - 1) / 10 * 5
+}
 
 pub fn Trial.open(self) -> Hearing { Hearing(@jury(), @cupful()) }
+
+expect [1, 10, 11, 20, 21].map(night => Trial(night, :figs).cupful()) == [80, 80, 85, 85, 90]
+expect Trial(30, :living).cupful() == 105
+expect Trial(9, :living).next() == Trial(10, :figs) and Trial(30, :living).next() == Trial(1, :figs)
