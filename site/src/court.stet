@@ -23,13 +23,13 @@ pub table Step | label: Str {
   take_over    | "Plead it yourself"
   retry        | "Plead again"
   next_trial   | "Next charge"
-  begin_again  | "Another night"
+  next_night   | "Another night"
 }
 
 live saved = storage.slot("record", Record())
 pub live record = @saved.value
 
-pub var sitting = Sitting(@record.first_open() else Trial(1, :figs))
+pub var sitting = Sitting(@record.opening())
 var grips = Set<Grip>()
 
 // When the button put this charge up, if it did.
@@ -46,7 +46,7 @@ pub live step: Step? = match @phase {
   _ if @is_watching => :take_over
   :charge => :summon
   :verdict if not @is_acquitted => :retry
-  :verdict if @trial.charge == :living => :begin_again
+  :verdict if @trial.charge == :living => :next_night
   :verdict => :next_trial
   else => none
 }
@@ -56,7 +56,7 @@ pub fn proceed() {
   match next {
     :summon => if not is_double_press() { @sitting.summon() }
     :take_over | :retry => start_over(:player)
-    :next_trial | :begin_again => {
+    :next_trial | :next_night  => {
       open(@trial.next())
       @moved_on_at = Clock.monotonic()
     }

@@ -1,7 +1,8 @@
 // The best that the player has done in each trial, which the browser keeps.
 import json { Json }
+import ./charges { Charge }
 import ./hearing { majority_of }
-import ./trials { Trial, all_trials }
+import ./trials { Night, Trial, trial_at, trial_count }
 
 pub table Standing | label: Str {
   open             | "not yet won"
@@ -44,31 +45,41 @@ pub fn Record.standing(self, trial: Trial) -> Standing {
   if @best(trial) >= majority_of(jurors) { :acquitted } else { :open }
 }
 
-pub fn Record.first_open(self) -> Trial? {
-  claim if result is some(first) { @standing(first) == :open }
+// The trial that the page opens at.
+pub fn Record.opening(self) -> Trial {
+  spec from = @latest_night()
+  claim @is_open(result) or result == Trial(1, :figs)
   claim every trial: Trial {
-    if @standing(trial) == :open { result is some(first) and first.place() <= trial.place() }
+    if @is_open(trial) {
+      @is_open(result) and way_round(from, result) <= way_round(from, trial)
+    }
   }
 
-  all_trials.first_where(trial => @standing(trial) == :open)
-}
-
-test "a trial is closed by a majority, and not before" {
-  var record = Record {}
-  for (votes, standing) in [(2, Standing.open), (3, Standing.acquitted), (5, Standing.unanimous)] {
-    record.add(Trial(1, :figs), votes)
-    expect record.standing(Trial(1, :figs)) == standing
+  start = Trial(@latest_night(), :figs).place()
+  for step in 0..trial_count {
+    trial = trial_at((start + step) % trial_count)
+    if @is_open(trial) { return trial }
   }
 
-  expect record.first_open() == Trial(1, :rooster)
+  Trial(1, :figs)
 }
 
-test "a bare majority is enough to move on, and a month that's all won has no open trial" {
-  var record = Record {}
-  for trial in all_trials {
-    expect record.first_open() == trial
-    record.add(trial, majority_of(trial.jury().size))
+// How many trials come before this one, counting from the start of a night and going round.
+spec fn way_round(from: Night, trial: Trial) -> Int {
+  nights = if trial.night >= from { trial.night - from } else { trial.night + 30 - from }
+  nights * 7 + Int(trial.charge)
+}
+
+// The highest night that has a vote, or else the first.
+fn Record.latest_night(self) -> Night {
+  claim result == 1 or any charge: Charge { @best(Trial(result, charge)) > 0 }
+  claim every trial: Trial { trial.night <= result or @best(trial) <= 0 }
+
+  for place in reverse 0..trial_count {
+    if @best(trial_at(place)) > 0 { return trial_at(place).night }
   }
 
-  expect record.first_open() is none
+  1
 }
+
+fn Record.is_open(self, trial: Trial) -> Bool { @standing(trial) == :open }

@@ -1,0 +1,44 @@
+import ./trials { all_trials }
+
+test "a trial is closed by a majority, and not before" {
+  var record = Record {}
+  for (votes, standing) in [(2, Standing.open), (3, Standing.acquitted), (5, Standing.unanimous)] {
+    record.add(Trial(1, :figs), votes)
+    expect record.standing(Trial(1, :figs)) == standing
+  }
+
+  expect record.opening() == Trial(1, :rooster)
+}
+
+test "a bare majority is enough to move on, and a month that's all won opens at its start" {
+  var record = Record {}
+  for trial in all_trials {
+    expect record.opening() == trial
+    record.add(trial, majority_of(trial.jury().size))
+  }
+
+  expect record.opening() == Trial(1, :figs)
+}
+
+test "the page opens in the highest night that has a vote, though earlier ones aren't won" {
+  var record = Record {}
+  record.add(Trial(12, :moon), 1)
+  record.add(Trial(4, :figs), 3)
+  record.add(Trial(20, :figs), 0)
+  expect record.opening() == Trial(12, :figs)
+}
+
+test "after a last night that's all won, the page goes round to the first trial that isn't" {
+  var record = Record {}
+  for trial in all_trials[203..] + all_trials[..9] { record.add(trial, trial.jury().size) }
+  expect record.opening() == Trial(2, :stump)
+}
+
+test "a vote is saved and read back for its own night and trial alone" (trial: Trial) {
+  var record = Record {}
+  record.add(trial, 2)
+  read_back = json.decode<Record>(json.encode(record))
+  for other in all_trials {
+    expect read_back.best(other) == if other == trial { 2 } else { 0 }
+  }
+}
