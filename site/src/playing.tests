@@ -10,6 +10,12 @@ pub fn open_court() -> BrowserTab {
   tab
 }
 
+// Opens the page again, with nothing saved but these votes.
+pub fn reload_with(tab: BrowserTab, votes: Str) {
+  tab.store(:local, "record", "\{\"best_votes\":\{{votes}}}")
+  tab.reload()
+}
+
 pub fn call_jury(tab: BrowserTab) {
   tab.click("Call the jury")
   wait(2s)

@@ -1,6 +1,6 @@
 import test_tabs { BrowserTab, TestColor, css, wait }
 import ./last_chance { last_chance, next_to_be_lost }
-import ./playing { call_jury, figures, open_court }
+import ./playing { call_jury, figures, open_court, reload_with }
 import ./trials { Trial }
 
 with test_tabs
@@ -24,6 +24,21 @@ test "the street has a blue night over a red pavement" {
   tab = open_court()
   (sky, pavement) = (color(tab, 300, 230), color(tab, 300, 580))
   expect sky.b > sky.r and pavement.r > pavement.b
+}
+
+test "the moon is full on night 1, wanes to a sliver by night 16, and then waxes" {
+  set_time_limit(120s)
+  tab = open_court()
+  phases = [
+    (1, "ooooo"), (5, "oooo."), (10, "oo..."), (16, "o...."), (17, "....o"), (25, "..ooo"),
+    (30, ".oooo"),
+  ]
+  for (night, phase) in phases {
+    if night > 1 { reload_with(tab, "\"figs {night}\":1") }
+    wait(200ms)
+    lit = [77, 90, 112, 124, 146].map(x => if color(tab, x, 236).r > 120 { "o" } else { "." })
+    expect lit.join("") == phase
+  }
 }
 
 test "half of the speech leaves half of the jar, and wets only the far half of the floor" {

@@ -6,6 +6,7 @@ import ../trades { Trade }
 import ./brush { Area, Sheet, paint_sheet }
 import ./jurors { Juror }
 import ./layout { height, width }
+import ./moon
 import ./rostrum
 import ./stream
 import ./street
@@ -29,6 +30,7 @@ pub fn Scenery.new(sharpness: F64) -> Scenery {
 pub fn Scenery.draw(self, pen: CanvasRenderingContext2D, sitting: Sitting, seconds: F64) {
   hearing = sitting.hearing
   @street.draw(pen)
+  moon.draw_shadow(pen, sitting.trial.night)
   stream.draw_puddles(pen, hearing)
   @rostrum.draw(pen)
   rostrum.draw_water(pen, hearing.water(), seconds)

@@ -1,7 +1,8 @@
 // The backdrop, which is Athens at night.
-import ./brush { Area, Brush, block, disc, dot, faded, placed }
+import ./brush { Area, Brush, block, faded, placed }
 import ./colors
 import ./layout { height, width }
+import ./moon
 import ./signs
 import ./strokes { Point }
 import ./wear
@@ -11,7 +12,7 @@ const shadow = "#111a2e"
 
 pub fn paint(edit brush: Brush) {
   paint_sky(edit brush)
-  paint_moon(edit brush)
+  moon.paint(edit brush)
   paint_acropolis(edit brush)
   paint_houses(edit brush)
   paint_pavement(edit brush)
@@ -34,16 +35,6 @@ fn paint_sky(edit brush: Brush) {
       brush.line("-5,0 5,0 | 0,-6 0,6", "#f0d58ab0", 2.2)
     })
   }
-}
-
-fn paint_moon(edit brush: Brush) {
-  placed(brush.pen, Point(112.0, 236.0), turn: 0.15, () => {
-    for radius in [46.0, 56.0, 68.0] { brush.line(disc(0.0, 0.0, radius), "#f3e7c914", 11.0) }
-    brush.wash(disc(0.0, 0.0, 37.0), "#ecd9a0")
-    eyes = "-21,-8 ~-14,-1 -7,-8 | 9,-8 ~16,-1 23,-8"
-    brush.line("{eyes} | -22,-16 ~0,-22 1,-8 6,7 -1,9 | -8,19 ~2,16 10,19", "#9a7a48", 2.4)
-    for x in [-20.0, 22.0] { dot(brush.pen, Point(x, 8.0), 6.0, "#d9825a50") }
-  })
 }
 
 fn paint_acropolis(edit brush: Brush) {
