@@ -142,6 +142,15 @@ test "the gold post stands where the rules put it, until nobody is undecided" {
   expect places.size >= 5 and not places.any(x => has_post(tab, x))
 }
 
+test "the month's longest banner, on one of its farthest posts, stays inside the picture" {
+  tab = open_court()
+  reload_with(tab, `"moon 24":1`)
+  tab.click("VI, The Moon Insulted, not yet won")
+  call_jury(tab)
+  wait(200ms)
+  expect has_post(tab, 1010 - 788) and not is_gold(tab, 3, 611) and is_gold(tab, 20, 611)
+}
+
 test "on an upright phone, the post's words can be read for as long as it stands" {
   set_time_limit(120s)
   tab = open_court()

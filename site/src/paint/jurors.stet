@@ -109,8 +109,11 @@ pub fn draw_last_chance(pen: CanvasRenderingContext2D, hearing: Hearing) {
     }
 
     fill(pen, [Point(0.0, top), Point(40.0, top + 14.0), Point(0.0, top + 28.0)], colors.ochre)
-    placed(pen, Point(0.0, foot), () => draw_banner(pen, notice, 14.0, colors.ochre, colors.soot))
   })
+
+  // A long trade's banner is moved along, if it would hang out of the picture.
+  middle = Point(max(x_at(spot), half_banner(notice, 14.0) + 8.0), foot)
+  placed(pen, middle, () => draw_banner(pen, notice, 14.0, colors.ochre, colors.soot))
 }
 
 fn draw_banner(pen: CanvasRenderingContext2D, words: Inscription, size: F64, color: Str, ink: Str) {
