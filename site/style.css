@@ -44,6 +44,7 @@ h1 { flex: 1; margin: 0; color: var(--ochre); font-size: 1.9rem; container: titl
 
 .docket, nav { display: flex; align-items: center; gap: 0.3rem }
 nav { margin-inline-end: 0.6rem }
+.tonight { color: var(--ochre) }
 
 .trial {
   position: relative;
@@ -171,9 +172,65 @@ mark { padding: 0; background: none; color: var(--water) }
 .lost li { margin: 0 }
 .small-print { color: var(--faded); font-size: 0.8em; letter-spacing: 0.1em; text-transform: uppercase }
 
+/* The calendar is a board too, but it's scaled with the window, and never has to be scrolled. */
+.calendar {
+  position: fixed;
+  inset: 0;
+  gap: 0.5em;
+  width: 46em;
+  max-width: calc(100% - 0.5rem);
+  height: fit-content;
+  max-height: calc(100% - 0.5rem);
+  margin: auto;
+  padding: 1.3em;
+  font-size: clamp(0.75rem, min(2vw, 3.7vh), 1.15rem);
+  line-height: 1.15;
+  translate: none;
+  rotate: none;
+}
+
+.board.calendar h2 { padding-block: 0.15em; font-size: 1.9em }
+.calendar button { color: inherit; text-align: center }
+.calendar button:focus-visible { outline: 3px solid var(--water); outline-offset: 0 }
+.close { position: absolute; top: 0.8em; right: 0.8em; display: grid; place-items: center; width: 3.2em; height: 3.2em }
+.nights { display: grid; grid-template-columns: repeat(10, 1fr); gap: 0.25em }
+
+.night {
+  position: relative;
+  display: grid;
+  gap: 0;
+  padding: 0.7em 0 0.5em;
+  border: 1px solid #54351f80;
+  background: var(--grain), #f3e7c9c0;
+  white-space: nowrap;
+}
+
+.night strong { color: var(--madder); font-size: 1.5em; font-variant-numeric: lining-nums }
+.night:hover { border-color: var(--madder) }
+.night[aria-current="true"] { box-shadow: inset 0 0 0 2px var(--soot) }
+.night.acquitted, .night.unanimous { background: var(--grain), var(--ochre) }
+.night::after { position: absolute; top: 0.05em; right: 0.15em }
+.night.acquitted::after { content: "✓" }
+.night.unanimous::after { content: "★"; color: var(--madder) }
+
+@media (orientation: portrait), (max-width: 35rem) {
+  .calendar { width: 26em; font-size: clamp(0.75rem, min(3.75vw, 2.3vh), 1.15rem) }
+  .nights { grid-template-columns: repeat(5, 1fr) }
+}
+
 @media (prefers-reduced-motion: no-preference) {
   .board { transition: opacity 0.4s, scale 0.4s }
   @starting-style { .board { opacity: 0; scale: 0.96 } }
+}
+
+/* In a narrow window the docket closes up, to leave room for the title. */
+@media (min-width: 35.01rem) and (orientation: landscape), (min-width: 56.01rem) {
+  header { container: bar / inline-size }
+
+  @container bar (width < 58rem) {
+    .docket .ghost:not(.icon) { gap: 0.25rem; padding-inline: 0.2rem }
+    .trial { width: 2rem }
+  }
 }
 
 /* In a narrow window the caption gets a row of its own. */
@@ -191,6 +248,7 @@ mark { padding: 0; background: none; color: var(--water) }
   h1 .lettering { margin-inline: auto }
   .docket { flex-wrap: wrap; justify-content: center }
   nav { margin: 0 }
+  .docket .ghost:not(.icon) { gap: 0.2rem; padding-inline: 1vw; font-size: min(4vw, 1em) }
   .stage .board { position: static; width: auto; margin: 0.9rem 0.7rem 0; padding-inline: 1.6em; font-size: 0.9rem; translate: none }
   .board h2 { font-size: 2.1em }
   .banner { display: block }
@@ -226,7 +284,7 @@ mark { padding: 0; background: none; color: var(--water) }
 /* If it's narrow as well, the caption gets a row of its own there too. */
 @media (max-height: 38rem) and (35.01rem <= width <= 48rem) and (orientation: landscape) {
   .stage { width: min(100%, 200dvh - 16rem) }
-  .board { top: 98%; left: 2%; width: 82%; font-size: 1.9cqw; translate: 0 -100% }
+  .stage .board { top: 98%; left: 2%; width: 82%; font-size: 1.9cqw; translate: 0 -100% }
   footer { flex-wrap: wrap; justify-content: space-between; row-gap: 0; height: 5.5rem }
   .caption { flex: 100%; order: 1; height: 2.4em }
 }

@@ -1,5 +1,6 @@
 import ./boards { ChargeBoard, VerdictBoard }
 import ./button { TheButton }
+import ./calendar { Calendar }
 import ./court
 import ./docket { Docket }
 import ./lettering { Lettering }
@@ -36,5 +37,6 @@ view Page() {
       <Caption/>
       <TheButton/>
     </footer>
+    if court.is_calendar_open { <Calendar/> }
   </main>
 }

@@ -1,5 +1,5 @@
 import test_tabs { BoundingBox, BrowserTab, css, role, wait }
-import ./playing { call_jury, open_court }
+import ./playing { call_jury, open_court, reload_with }
 
 with test_tabs
 
@@ -57,6 +57,13 @@ fn is_title_a_smudge(tab: BrowserTab) -> Bool {
   tab.is_visible(title) and tab.bounding_box(title).width < 150.0
 }
 
+test "the night's number and the rest of the docket show in any window, clear of the picture" {
+  set_time_limit(120s)
+  tab = open_court()
+  reload_with(tab, `"figs 28":1`)
+  expect tab.is_visible("Night 28") and misfits(tab, parts: "canvas, .docket button") == []
+}
+
 // These are the sizes of phones and laptops, and those on each side of the style sheet's breaks.
 const widths = [320, 390, 568, 667, 768, 769, 896, 897, 992, 993, 1280]
 const heights = [320, 375, 568, 608, 609, 664, 900, 1180]
@@ -79,15 +86,16 @@ test "at every point of a trial, all that's needed to play shows in any window" 
   expect misfits(tab) == []
 }
 
-// The windows in which the picture, the button or the caption is cut off or covered.
-fn misfits(tab: BrowserTab) -> List<(Int, Int)> {
+// The caption isn't needed while a board is up, and may be scrolled away under it.
+const needed_to_play = "canvas, #button, main:not(:has(.board)) .caption"
+
+// The windows in which any of these parts is cut off or covered.
+fn misfits(tab: BrowserTab, parts: Str = needed_to_play) -> List<(Int, Int)> {
   var found = List<(Int, Int)>()
   for width in widths {
     for height in heights.filter(height => max(width, height) >= 568) {
       tab.resize(width, height)
-
-      // The caption isn't needed while a board is up, and may be scrolled away under it.
-      boxes = tab.bounding_boxes(css("canvas, #button, main:not(:has(.board)) .caption"))
+      boxes = tab.bounding_boxes(css(parts))
       if not fit(boxes, F64(width), F64(height)) { found.push((width, height)) }
     }
   }

@@ -5,7 +5,7 @@ import ./notes { notes_for }
 import ./record { Record }
 import ./sitting { Sitting, Speaker }
 import ./sound
-import ./trials { Trial }
+import ./trials { Night, Trial }
 
 const tick_ms = 1000.0 / F64(ticks_per_second)
 
@@ -32,7 +32,10 @@ pub live record = @saved.value
 pub var sitting = Sitting(@record.opening())
 var grips = Set<Grip>()
 
-// When the button put this charge up, if it did.
+// The court stands still while this is true.
+pub var is_calendar_open = false
+
+// When the button or the calendar put this charge up, if one of them did.
 var moved_on_at: MonotonicTime? = none
 
 pub live trial = @sitting.trial
@@ -52,15 +55,18 @@ pub live step: Step? = match @phase {
 }
 
 pub fn proceed() {
+  if @is_calendar_open { return }
   next = @step else return
   match next {
     :summon => if not is_double_press() { @sitting.summon() }
     :take_over | :retry => start_over(:player)
-    :next_trial | :next_night  => {
-      open(@trial.next())
-      @moved_on_at = Clock.monotonic()
-    }
+    :next_trial | :next_night => move_on(@trial.next())
   }
+}
+
+fn move_on(next: Trial) {
+  open(next)
+  @moved_on_at = Clock.monotonic()
 }
 
 // The button that puts a charge up is also the one that takes it down. This goes by the time, since
@@ -80,8 +86,24 @@ pub fn start_over(speaker: Speaker) {
   @sitting.summon()
 }
 
+pub fn open_calendar() {
+  @is_calendar_open = true
+  release_all()
+}
+
+// The browser would hand the focus back to the night's button, and Space and Enter with it.
+pub fn close_calendar() {
+  @is_calendar_open = false
+  Window.focus("court")
+}
+
+pub fn choose(night: Night) {
+  move_on(@record.first_to_hear(night))
+  close_calendar()
+}
+
 pub fn hold(grip: Grip) {
-  if @can_speak { _ = @grips.add(grip) }
+  if @can_speak and not @is_calendar_open { _ = @grips.add(grip) }
 }
 
 pub fn release(grip: Grip) { _ = @grips.swap_remove(grip) }
@@ -89,6 +111,8 @@ pub fn release(grip: Grip) { _ = @grips.swap_remove(grip) }
 pub fn release_all() { @grips.clear() }
 
 task keep_time {
+  run while not @is_calendar_open
+
   var last_frame = await Window.next_frame()
 
   // Starting between two ticks keeps a screen of 60 frames a second to one tick in each.

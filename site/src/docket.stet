@@ -18,6 +18,9 @@ pub view Docket() {
     <nav aria-label="Trials">
       for charge in Charge.all { <TrialButton trial={Trial(court.trial.night, charge)}/> }
     </nav>
+    <button class="ghost tonight" aria-haspopup="dialog" on.click={court.open_calendar()}>
+      <Icon name={icons.calendar_days}/>"Night {court.trial.night}"
+    </button>
     <button class="ghost" on.click={court.start_over(:player)}>
       <Icon name={icons.rotate_ccw}/>"Start over"
     </button>

@@ -16,6 +16,18 @@ pub fn reload_with(tab: BrowserTab, votes: Str) {
   tab.reload()
 }
 
+pub fn open_calendar(tab: BrowserTab) { tab.click(css(".tonight")) }
+
+pub fn choose_night(tab: BrowserTab, night: Int) {
+  open_calendar(tab)
+  tab.click(css("#night-{night}"))
+}
+
+// The night and the trial that the docket shows, such as "Night 4, II".
+pub fn whereabouts(tab: BrowserTab) -> Text {
+  tab.texts(css(".trial[aria-current=true], .tonight")).reversed().join(", ")
+}
+
 pub fn call_jury(tab: BrowserTab) {
   tab.click("Call the jury")
   wait(2s)

@@ -45,6 +45,42 @@ pub fn Record.standing(self, trial: Trial) -> Standing {
   if @best(trial) >= majority_of(jurors) { :acquitted } else { :open }
 }
 
+pub const votes_in_a_night = Charge.all.sum(charge => charge.first_jury().size)
+
+pub fn Record.votes(self, night: Night) -> Int {
+  Charge.all.sum(charge => @best(Trial(night, charge)))
+}
+
+pub fn Record.trials_won(self, night: Night) -> Int {
+  Charge.all.count(charge => not @is_open(Trial(night, charge)))
+}
+
+// A night stands as well as its worst trial does.
+pub fn Record.night_standing(self, night: Night) -> Standing {
+  claim (result == :open) == any charge: Charge { @is_open(Trial(night, charge)) }
+  claim (result == :unanimous)
+    == every charge: Charge { @standing(Trial(night, charge)) == :unanimous }
+
+  standings = Charge.all.map(charge => @standing(Trial(night, charge)))
+  if standings.has(:open) {
+    :open
+  } else if standings.has(:acquitted) {
+    :acquitted
+  } else {
+    :unanimous
+  }
+}
+
+// The trial that's put up when a night is chosen.
+pub fn Record.first_to_hear(self, night: Night) -> Trial {
+  claim result.night == night and (@is_open(result) or result.charge == :figs)
+  claim every charge: Charge {
+    if @is_open(Trial(night, charge)) { @is_open(result) and Int(result.charge) <= Int(charge) }
+  }
+
+  Trial(night, Charge.all.first_where(charge => @is_open(Trial(night, charge))) else :figs)
+}
+
 // The trial that the page opens at.
 pub fn Record.opening(self) -> Trial {
   spec from = @latest_night()

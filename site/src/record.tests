@@ -42,3 +42,17 @@ test "a vote is saved and read back for its own night and trial alone" (trial: T
     expect read_back.best(other) == if other == trial { 2 } else { 0 }
   }
 }
+
+test "a night adds up its own votes, and is marked when all seven trials are won" {
+  var record = Record {}
+  for trial in all_trials[7..14] {
+    expect record.night_standing(2) == :open and record.first_to_hear(2) == trial
+    record.add(trial, if trial.charge == :moon { 6 } else { trial.jury().size })
+  }
+
+  expect record.trials_won(2) == 7 and record.votes(2) == 42
+  expect record.night_standing(2) == :acquitted and record.first_to_hear(2) == Trial(2, :figs)
+  record.add(Trial(2, :moon), 7)
+  expect record.votes(2) == votes_in_a_night and record.night_standing(2) == :unanimous
+  expect record.votes(1) == 0 and record.trials_won(3) == 0
+}

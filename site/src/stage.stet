@@ -28,10 +28,13 @@ fn animate(canvas: HTMLCanvasElement) {
   canvas.on_contextrestored(_ => @resets += 1)
   pen = canvas.get_context("2d") else return
   scenery = Scenery(@sharpness)
+  var last_frame = 0.0, seconds = 0.0
   loop {
     now = await Window.next_frame()
+    if not court.is_calendar_open { seconds += (now - last_frame) / 1000.0 }
+    last_frame = now
     pen.set_transform(@sharpness, 0, 0, @sharpness, 0, 0)
-    scenery.draw(pen, court.sitting, now / 1000.0)
+    scenery.draw(pen, court.sitting, seconds)
   }
 }
 

@@ -1,0 +1,57 @@
+// The board that shows the whole month, and from which any night can be chosen.
+import icons { Icon }
+import widgets/dialog
+import widgets/list_keys
+import ./court
+import ./lettering { Lettering }
+import ./record { votes_in_a_night }
+import ./trials { Night, last_night }
+
+pub view Calendar() {
+  <dialog.Dialog
+    class="board calendar"
+    aria-label="Calendar"
+    on.close={court.close_calendar()}
+    on.keydown={ignore_held_button(event)}
+  >
+    <h2><Lettering text="Thirty Nights"/></h2>
+    <button class="plain close" aria-label="Close" on.click={court.close_calendar()}>
+      <Icon name={icons.x}/>
+    </button>
+    <div class="nights">
+      for night in 1..=last_night { <NightButton night={night}/> }
+    </div>
+  </dialog.Dialog>
+}
+
+// A key that's still down from the speech mustn't choose the night that has the focus.
+fn ignore_held_button(event: KeyEvent) {
+  if event.repeat and event.key is " " | "Enter" { event.prevent_default() }
+}
+
+fn move_focus(event: KeyEvent, from: Night) {
+  move = list_keys.move_for(event.key, :row) else return
+  item = list_keys.item_after(move, from - 1, last_night, :wrap, _ => true) else return
+  event.prevent_default()
+  Window.focus("night-{item + 1}")
+}
+
+view NightButton(night: Night) {
+  live won = court.record.trials_won(night)
+  live votes = court.record.votes(night)
+  live standing = court.record.night_standing(night)
+
+  <button
+    id="night-{night}"
+    class="plain night {@standing.name}"
+    aria-label="Night {night}, {@won} won, {@votes} of {votes_in_a_night}, {@standing.label}"
+    aria-current={night == court.trial.night}
+    autofocus={night == court.trial.night}
+    on.click={court.choose(night)}
+    on.keydown={move_focus(event, night)}
+  >
+    <strong>{night}</strong>
+    <span>"{@won} won"</span>
+    <span>"{@votes} of {votes_in_a_night}"</span>
+  </button>
+}

@@ -1,0 +1,147 @@
+import test_tabs { BrowserTab, css, role, wait }
+import ./playing { call_jury, figures, open_calendar, open_court, reload_with, water, whereabouts }
+
+with test_tabs
+
+const one_night = `"figs":5,"rooster":3,"stump":2,"noses":4,"snoring":4,"moon":4,"living":5`
+
+test "the votes that were saved when there was only one night belong to night 1" {
+  tab = open_court()
+  expect whereabouts(tab) == "Night 1, I"
+  reload_with(tab, one_night)
+  expect whereabouts(tab) == "Night 2, I" and tab.count(css(".trial.open")) == 7
+  open_calendar(tab)
+  expect tab.texts(css(".night.acquitted > *")) == ["1", "7 won", "27 of 43"]
+  expect tab.count(css(".night.unanimous")) == 0
+  tab.click("Night 1, 7 won, 27 of 43, acquitted")
+  expect whereabouts(tab) == "Night 1, I" and tab.texts(css(".trial.unanimous")) == ["I"]
+  expect tab.count(css(".trial.acquitted")) == 6
+
+  reload_with(tab, one_night.replace(`"noses":4`, `"noses":3`))
+  expect whereabouts(tab) == "Night 1, IV"
+}
+
+test "a night with all 43 votes has a star" {
+  tab = open_court()
+  reload_with(tab, `"figs":5,"rooster":5,"stump":3,"noses":7,"snoring":7,"moon":7,"living":9`)
+  open_calendar(tab)
+  expect tab.texts(css(".night.unanimous > *")) == ["1", "7 won", "43 of 43"]
+}
+
+test "a night can be chosen from the keyboard, and then the space bar is the one button again" {
+  key = each("space", "enter")
+  tab = open_court()
+  tab.press_in("Night 1", key)
+  for step in ["tab", "right", "left", "left", "left", "left"] { tab.press(step) }
+  tab.press(key)
+  expect whereabouts(tab) == "Night 29, I" and tab.is_visible("Call the jury")
+  wait(1s)
+  tab.press("space")
+  expect tab.is_visible("Hold to speak") and not tab.is_visible(role(:dialog))
+}
+
+test "every night can be seen and tapped, on a small phone either way up" {
+  set_time_limit(120s)
+  tab = open_court()
+  for i, (width, height) in [
+    (320, 568), (568, 320), (390, 664), (844, 390), (768, 1024), (1280, 608),
+  ] {
+    tab.resize(width, height)
+    tab.tap(css(".tonight"))
+    wait(1s)
+    boxes = tab.bounding_boxes(css(".calendar button"))
+    expect boxes.size == 31 and not tab.overflows_horizontally(css(".calendar"))
+    for box in boxes {
+      expect 0.0 <= box.x <= F64(width) - box.width and 0.0 <= box.y <= F64(height) - box.height
+      expect min(box.width, box.height) >= 36.0 and boxes.count(other => other.overlaps(box)) == 1
+    }
+
+    tab.tap(css("#night-{30 - i}"))
+    expect whereabouts(tab) == "Night {30 - i}, I" and tab.is_visible("A cupful is 90 drops")
+  }
+}
+
+test "the second half of a double click does nothing to whatever the calendar covers or uncovers" {
+  set_time_limit(120s)
+  (width, height) = each((320, 568), (568, 320))
+  tab = open_court()
+  tab.resize(width, height)
+  for night in [2, 3, 4, 5, 8, 13, 28, 30] {
+    before = whereabouts(tab)
+    tab.double_click(css(".tonight"))
+    expect tab.is_visible(role(:dialog)) and whereabouts(tab) == before
+    tab.double_click(css("#night-{night}"))
+    expect whereabouts(tab) == "Night {night}, I" and tab.is_visible("Mute")
+    expect tab.texts(css("h2, #button")) == ["The Sacred Figs", "Call the jury"]
+  }
+}
+
+// These cross the jar, the stream and the cups.
+fn glimpse(tab: BrowserTab) -> List<test_tabs.TestColor> {
+  spots = List.filled_by(20, i => (100 + 45 * i, 398)) + [(1000, 260), (1165, 160)]
+  spots.map(((x, y)) => tab.color_at(css("canvas"), F64(x), F64(y)))
+}
+
+test "the calendar stops a speech where it is, and closing it carries on with the button let go" {
+  set_time_limit(120s)
+  (key, is_escape) = each(("space", false), ("enter", true))
+  tab = open_court()
+  tab.click("III, The Olive Stump, not yet won")
+  call_jury(tab)
+  tab.key_down(key)
+
+  // The last drops of the oarsman's cupful are in the air.
+  wait(4.0s)
+  picture = glimpse(tab)
+  open_calendar(tab)
+  tab.key_repeat(key)
+  wait(10s)
+  tab.key_up(key)
+  expect tab.is_visible(role(:dialog))
+  if is_escape { tab.press("escape") } else { tab.click("Close") }
+  expect figures(tab) == ["0", "2", "3", "16.0s"] and glimpse(tab) == picture
+
+  wait(2s)
+  expect figures(tab) == ["1", "2", "2", "16.0s"] and glimpse(tab) != picture
+  tab.key_down(key)
+  wait(1s)
+  expect water(tab) == "15.0s"
+}
+
+test "a key that's held right through the calendar speaks no more until it's pressed again" {
+  tab = open_court()
+  call_jury(tab)
+  tab.key_down("space")
+  wait(1s)
+  open_calendar(tab)
+  tab.click("Close")
+  tab.key_repeat("space")
+  wait(1s)
+  expect water(tab) == "19.0s"
+}
+
+test "Lysias waits for the calendar too" {
+  set_time_limit(120s)
+  tab = open_court()
+  tab.set_frame_rate(4)
+  tab.click("Show me")
+  wait(4s)
+  before = figures(tab)
+  open_calendar(tab)
+  wait(10s)
+  tab.click("Close")
+  expect figures(tab) == before
+  wait(40s)
+  expect tab.is_visible("5 for Lysias, 0 against")
+}
+
+test "a key or a click that closes the calendar doesn't call the jury" {
+  tab = open_court()
+  open_calendar(tab)
+  tab.press_in("Close", each("space", "enter"))
+  open_calendar(tab)
+  tab.point_at(role(:dialog), -100.0, 20.0)
+  tab.pointer_down()
+  tab.pointer_up()
+  expect tab.texts(css("h2, #button")) == ["The Sacred Figs", "Call the jury"]
+}
