@@ -1,5 +1,6 @@
 import test_tabs { BrowserTab, css, wait }
-import ./playing { call_jury, figures, open_court, win }
+import ./charges { Charge }
+import ./playing { call_jury, choose_night, figures, open_court, whereabouts, win }
 import ./trials { Trial }
 
 with test_tabs
@@ -85,7 +86,27 @@ test "winning the last trial ends the night, and another can begin" {
   win(tab, Trial(1, :living))
   expect tab.is_visible("9 for you, 0 against") and tab.has_text(css(".lead"), "repaint")
   tab.click("Another night")
-  expect tab.texts(css("h2")) == ["The Sacred Figs"]
+  expect tab.texts(css("h2")) == ["The Sacred Figs"] and whereabouts(tab) == "Night 2, I"
+}
+
+test "when all of night 30 has been won in order, night 1 follows it" {
+  set_time_limit(900s)
+  tab = open_court()
+  choose_night(tab, 30)
+  for charge in Charge.all[..6] {
+    win(tab, Trial(30, charge))
+    tab.click("Next charge")
+  }
+
+  expect tab.texts(css(".terms span")) == ["A cupful is 105 drops", "You need 5 votes of 9"]
+  win(tab, Trial(30, :living))
+  expect whereabouts(tab) == "Night 30, VII" and tab.count(css(".trial.unanimous")) == 7
+  tab.double_click("Another night")
+  for _ in 0..2 {
+    expect whereabouts(tab) == "Night 1, I"
+    expect tab.texts(css("h2, #button")) == ["The Sacred Figs", "Call the jury"]
+    tab.reload()
+  }
 }
 
 test "a double click on Next charge leaves the charge up, until a click a second later" {

@@ -1,5 +1,9 @@
-import test_tabs { BrowserTab, css, role, wait }
-import ./playing { call_jury, figures, open_calendar, open_court, reload_with, water, whereabouts }
+import test_tabs { BrowserTab, TestColor, css, open_tab, role, wait }
+import ./playing {
+  call_jury, choose_night, figures, open_calendar, open_court, plead, reload_with, water,
+  whereabouts,
+}
+import ./trials { Trial }
 
 with test_tabs
 
@@ -19,6 +23,69 @@ test "the votes that were saved when there was only one night belong to night 1"
 
   reload_with(tab, one_night.replace(`"noses":4`, `"noses":3`))
   expect whereabouts(tab) == "Night 1, IV"
+}
+
+test "two tabs on different nights each keep their votes, for that night alone" {
+  set_time_limit(240s)
+  (first, second) = (open_court(), open_court())
+  second.set_frame_rate(4)
+  for (tab, night, votes) in [(first, 4, 3), (second, 9, 2)] {
+    choose_night(tab, night)
+    plead(tab, Trial(night, :figs), votes)
+  }
+
+  var month = List.filled_by(30, i => "{i + 1}, 0 won, 0 of 43")
+  month[3] = "4, 1 won, 3 of 43"
+  month[8] = "9, 0 won, 2 of 43"
+  for tab in [first, second] {
+    tab.reload()
+    expect whereabouts(tab) == "Night 9, I"
+    open_calendar(tab)
+    expect tab.texts(css(".night > *")).chunks(3).map(parts => parts.join(", ")) == month
+    tab.click(css("#night-4"))
+    expect whereabouts(tab) == "Night 4, II"
+  }
+}
+
+test "Lysias's votes don't count on a later night, whose jury is the same on any visit" {
+  set_time_limit(240s)
+  tab = open_court()
+  tab.set_frame_rate(4)
+  choose_night(tab, 23)
+  tab.click("VII, Being Alive, not yet won")
+  tab.click("Show me")
+  while not tab.is_visible(css(".board")) { wait(5s) }
+  expect tab.is_visible("9 for Lysias, 0 against")
+  open_calendar(tab)
+  expect tab.is_visible("Night 23, 0 won, 0 of 43, not yet won")
+  tab.click("Close")
+  wait(1s)
+  tab.click("Plead it yourself")
+  catches = catches_of_one_hold(tab)
+  expect catches.size >= 5 and whereabouts(tab) == "Night 23, VII"
+  tab.close()
+
+  other = open_tab("/", browser: "other")
+  other.set_frame_rate(4)
+  for night in [5, 30, 23] { choose_night(other, night) }
+  other.click("VII, Being Alive, not yet won")
+  wait(1s)
+  other.click("Start over")
+  expect catches_of_one_hold(other) == catches
+
+  // That's what the bare rules give for this night's jury.
+  var hearing = Trial(23, :living).open()
+  while not hearing.is_over() { hearing.tick(true) }
+  for seat, shade in hearing.jury {
+    caught = hearing.cups[seat]
+    expect catches.has("{shade.trade.title()} {caught} of 105") == (caught < 105)
+  }
+}
+
+fn catches_of_one_hold(tab: BrowserTab) -> List<Text> {
+  tab.key_down("space")
+  wait(26s)
+  tab.texts(css(".lost li"))
 }
 
 test "a night with all 43 votes has a star" {
@@ -77,7 +144,7 @@ test "the second half of a double click does nothing to whatever the calendar co
 }
 
 // These cross the jar, the stream and the cups.
-fn glimpse(tab: BrowserTab) -> List<test_tabs.TestColor> {
+fn glimpse(tab: BrowserTab) -> List<TestColor> {
   spots = List.filled_by(20, i => (100 + 45 * i, 398)) + [(1000, 260), (1165, 160)]
   spots.map(((x, y)) => tab.color_at(css("canvas"), F64(x), F64(y)))
 }

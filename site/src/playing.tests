@@ -1,6 +1,6 @@
 // Steps that the page tests share.
-import test_tabs { BrowserTab, css, open_tab, wait }
-import ./speechwriter { winning_timing }
+import test_tabs { BrowserTab, becomes_true, css, open_tab, wait }
+import ./speechwriter { Hold, winning_timing }
 import ./trials { Trial }
 
 // With ten frames a second, each frame is six ticks.
@@ -38,13 +38,18 @@ pub fn water(tab: BrowserTab) -> Text { tab.texts(css(".water"))[0] }
 // The votes, the votes needed, the jurors in reach and the water.
 pub fn figures(tab: BrowserTab) -> List<Text> { tab.texts(css(".tally dd")) }
 
-// Plays the speechwriter's timing by hand. It's in quarters of a second, so that's one frame each.
 pub fn win(tab: BrowserTab, trial: Trial) {
+  plead(tab, trial, trial.jury().size)
+  expect becomes_true(20s, () => tab.is_visible(css(".board")))
+}
+
+// Plays the speechwriter's timing by hand. It's in quarters of a second, so that's one frame each.
+pub fn plead(tab: BrowserTab, trial: Trial, votes: Int) {
   tab.set_frame_rate(4)
   wait(1s)
   call_jury(tab)
   var clock = 0
-  for hold in winning_timing(trial).holds {
+  for hold in holds_for(trial, votes) {
     wait(1s * (hold.from - clock) / 60)
     tab.key_down("space")
     wait(1s * (hold.to - hold.from) / 60)
@@ -53,4 +58,13 @@ pub fn win(tab: BrowserTab, trial: Trial) {
   }
 
   wait(4s)
+}
+
+// As much of the winning timing as it takes to win this many votes.
+fn holds_for(trial: Trial, votes: Int) -> List<Hold> {
+  timing = winning_timing(trial)
+  var hearing = trial.open()
+  while hearing.votes() < votes { hearing.tick(timing.is_held(hearing.clock)) }
+  end = hearing.clock
+  timing.holds.filter(hold => hold.from < end).map(hold => Hold { ..hold, to: min(hold.to, end) })
 }
