@@ -22,6 +22,13 @@ test "on an upright phone with its browser's bars, the button shows under the ch
   expect button.y + button.height <= 664.0
 }
 
+test "on the smallest upright phone, the charge's cupful shows above the button" {
+  tab = open_court()
+  tab.resize(320, 568)
+  cupful = tab.bounding_box(css(".terms span", text: "A cupful is 80 drops"))
+  expect cupful.y + cupful.height <= tab.bounding_box(css("#button")).y
+}
+
 test "on a small phone that's on its side, the instructions aren't cut off" {
   tab = open_court()
   tab.resize(667, 375)

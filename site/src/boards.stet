@@ -12,16 +12,16 @@ pub view ChargeBoard() {
     <p class="small-print">"Trial {court.trial.charge.numeral} · Athens, after dark"</p>
     <h2><Lettering text={court.trial.charge.title}/></h2>
     <p class="lead">{court.trial.charge.accusation()}</p>
+    <p class="small-print terms">
+      <span>"A cupful is {court.sitting.hearing.cupful} drops"</span>
+      <span>"You need {majority_of(@jurors)} votes of {@jurors}"</span>
+    </p>
     <p>
       "The jurors are all dead. " <b>"Hold to speak,"</b>
       " and any shade who catches a cupful will remember your face. "
       <b>"Let go to wait,"</b>
       " for silence costs nothing. The stream only ever falls shorter, "
       "and whoever you pass over is lost for good."
-    </p>
-    <p class="small-print terms">
-      <span>"A cupful is {court.sitting.hearing.cupful} drops"</span>
-      <span>"You need {majority_of(@jurors)} votes of {@jurors}"</span>
     </p>
   </section>
 }
