@@ -93,6 +93,8 @@ pub fn Record.opening(self) -> Trial {
 
   start = Trial(@latest_night(), :figs).place()
   for step in 0..trial_count {
+    invariant every earlier: Trial { way_round(from, earlier) >= step or not @is_open(earlier) }
+
     trial = trial_at((start + step) % trial_count)
     if @is_open(trial) { return trial }
   }
@@ -112,10 +114,16 @@ fn Record.latest_night(self) -> Night {
   claim every trial: Trial { trial.night <= result or @best(trial) <= 0 }
 
   for place in reverse 0..trial_count {
+    invariant every trial: Trial { trial.place() <= place or @best(trial) <= 0 }
+
     if @best(trial_at(place)) > 0 { return trial_at(place).night }
   }
 
   1
 }
 
-fn Record.is_open(self, trial: Trial) -> Bool { @standing(trial) == :open }
+fn Record.is_open(self, trial: Trial) -> Bool {
+  claim result == (2 * @best(trial) <= trial.jury().size)
+
+  @standing(trial) == :open
+}

@@ -3,7 +3,7 @@
 import ./hearing { Hearing, fate_at, mind_of }
 import ./jar { flight_ticks, jarful, reach_of_drop, ticks_per_second }
 import ./shade { Shade }
-import ./trials { Trial, all_trials }
+import ./trials { Trial, all_trials, trial_at, trial_count }
 
 // No press or pause is shorter than this, so that a hand could follow the timing.
 const breath = ticks_per_second / 4
@@ -25,15 +25,42 @@ const timings: List<Timing> = all_trials.map(trial => timing_for(trial.open()))
 
 pub fn winning_timing(trial: Trial) -> Timing { timings[trial.place()] }
 
-const rehearsals: List<Hearing> = all_trials.map(trial => play(trial.open(), winning_timing(trial)))
+// The first `count` trials of the month have been played through, and won.
+type Rehearsals { count: Int }
+  claim every trial: Trial { trial.place() >= @count or is_won_in_rehearsal(trial) }
+
+const rehearsals: Rehearsals = rehearse_month()
 
 // A Hearing's own claims tie its votes to the times when its drops were poured, so one that's been
 // won is itself the evidence, whatever made it.
 pub proof fn every_trial_has_a_winning_timing(trial: Trial) {
-  spec heard = rehearsals[trial.place()]
+  spec heard = play(trial.open(), winning_timing(trial))
   claim heard.jury == trial.jury() and heard.cupful == trial.cupful()
   claim heard.is_over()
   claim 2 * heard.votes() > trial.jury().size
+
+  was_rehearsed(rehearsals, trial)
+}
+
+proof fn was_rehearsed(done: Rehearsals, trial: Trial) {
+  require trial.place() < done.count
+  claim is_won_in_rehearsal(trial)
+}
+
+fn rehearse_month() -> Rehearsals {
+  for place in 0..trial_count {
+    invariant every trial: Trial { trial.place() >= place or is_won_in_rehearsal(trial) }
+
+    if not is_won_in_rehearsal(trial_at(place)) { return Rehearsals { count: place } }
+  }
+
+  Rehearsals { count: trial_count }
+}
+
+fn is_won_in_rehearsal(trial: Trial) -> Bool {
+  heard = play(trial.open(), winning_timing(trial))
+  is_this_trial = heard.jury == trial.jury() and heard.cupful == trial.cupful()
+  is_this_trial and heard.is_over() and heard.has_majority()
 }
 
 // Follows the timing, and then leaves long enough for a whole jar to run out.

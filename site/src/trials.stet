@@ -25,7 +25,15 @@ pub fn trial_at(place: Place) -> Trial { Trial(place / 7 + 1, Charge.all[place %
 pub const all_trials: List<Trial> = List.filled_by(trial_count, place => trial_at(place))
 
 // The first night follows the last.
-pub fn Trial.next(self) -> Trial { trial_at((@place() + 1) % trial_count) }
+pub fn Trial.next(self) -> Trial {
+  claim if @charge != :living {
+    result.night == @night and Int(result.charge) == Int(@charge) + 1
+  }
+
+  claim if @charge == :living { result.night == @night % 30 + 1 and result.charge == :figs }
+
+  trial_at((@place() + 1) % trial_count)
+}
 
 // The juries are drawn once, when the page is built, so every player meets the same ones.
 const juries: List<List<Shade>> = all_trials.map(trial => {

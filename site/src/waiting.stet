@@ -2,7 +2,7 @@
 // build watches one round of each, and the proof carries that to any later time.
 import ./jar { ticks_per_second }
 import ./shade { Shade, cup_radius }
-import ./trials { Trial, all_trials }
+import ./trials { Trial, trial_at, trial_count }
 
 const longest_wait = 15 * ticks_per_second
 
@@ -14,16 +14,20 @@ type Round { shade: Shade, ticks: Int }
     any clock in 0..@ticks { @shade.is_under(spot, clock) }
   }
 
+// Every juror in the first `count` trials of the month has a round.
+type Watched { count: Int }
+  claim every trial: Trial { trial.place() >= @count or trial.jury().all(has_round) }
+
 // A badly tuned shade has no round, and then `stet prove` fails.
-const rounds: List<List<Round>> = all_trials.map(trial => trial.jury().filter_map(watch))
+const watched: Watched = watch_month()
 
 // However long the player has waited, and wherever a drop could reach the cup.
 pub proof fn no_cup_is_away_for_long(trial: Trial, seat: Size, spot: Int, now: Size) {
   require seat < trial.jury().size and is_on_beat(trial.jury()[seat], spot)
   claim comes_soon(trial.jury()[seat], spot, now)
 
-  every_juror_has_a_round(trial, seat)
-  round_brings_cup(rounds[trial.place()][seat], spot, now)
+  every_juror_has_a_round(watched, trial, seat)
+  shade_brings_cup(trial.jury()[seat], spot, now)
 }
 
 spec fn is_on_beat(shade: Shade, spot: Int) -> Bool {
@@ -34,10 +38,16 @@ spec fn comes_soon(shade: Shade, spot: Int, now: Size) -> Bool {
   any later in now..now + longest_wait { shade.is_under(spot, later) }
 }
 
-proof fn every_juror_has_a_round(trial: Trial, seat: Size) {
-  require seat < trial.jury().size
-  claim seat < rounds[trial.place()].size
-    and rounds[trial.place()][seat].shade == trial.jury()[seat]
+proof fn every_juror_has_a_round(done: Watched, trial: Trial, seat: Size) {
+  require trial.place() < done.count and seat < trial.jury().size
+  claim has_round(trial.jury()[seat])
+}
+
+proof fn shade_brings_cup(shade: Shade, spot: Int, now: Size) {
+  require has_round(shade) and is_on_beat(shade, spot)
+  claim comes_soon(shade, spot, now)
+
+  if watch(shade) is some(round) { round_brings_cup(round, spot, now) }
 }
 
 proof fn round_brings_cup(round: Round, spot: Int, now: Size) {
@@ -67,9 +77,21 @@ proof fn same_remainder(start: Int, times: Int, ticks: Int, period: Int) {
   claim (start + times * ticks) % period == start % period
 }
 
+fn watch_month() -> Watched {
+  for place in 0..trial_count {
+    invariant every trial: Trial { trial.place() >= place or trial.jury().all(has_round) }
+
+    if not trial_at(place).jury().all(has_round) { return Watched { count: place } }
+  }
+
+  Watched { count: trial_count }
+}
+
 pub fn has_round(shade: Shade) -> Bool { watch(shade) is not none }
 
 fn watch(shade: Shade) -> Round? {
+  claim if result is some(round) { round.shade == shade }
+
   lengths = List.filled_by(longest_wait, tick => tick + 1)
   ticks = try lengths.first_where(length => repeats_after(shade, length))
   clocks = List.filled_by(ticks, clock => clock)
