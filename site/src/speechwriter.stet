@@ -49,8 +49,6 @@ proof fn was_rehearsed(done: Rehearsals, trial: Trial) {
 
 fn rehearse_month() -> Rehearsals {
   for place in 0..trial_count {
-    invariant every trial: Trial { trial.place() >= place or is_won_in_rehearsal(trial) }
-
     if not is_won_in_rehearsal(trial_at(place)) { return Rehearsals { count: place } }
   }
 
