@@ -1,15 +1,16 @@
 # Water for the Jury
 
-A game with one button. You plead seven cases before the dead shopkeepers of Athens, timed by a
-draining jar, and your words reach them only as water.
+A game with one button. On each of thirty nights you plead seven cases before the dead shopkeepers of
+Athens, timed by a draining jar, and your words reach them only as water.
 
 **Hold** Space, Enter, the red button or the picture to speak. A shade who catches a cupful remembers
 you, and votes for you. **Let go** to wait, which costs nothing. The × marks where the next drop would
 come down, about a second later. Only a gold cup catches, and it trembles before it's lowered. The gold
 post marks where its shade has to start catching every drop.
 
-"Show me" has Lysias the speechwriter play a winning timing, which doesn't count as yours. The trials
-can be played in any order, and the browser keeps your best vote in each. A unanimous jury earns a star.
+"Show me" has Lysias the speechwriter play a winning timing, which doesn't count as yours. The nights and
+their trials can be played in any order, and the browser keeps your best vote in each. A unanimous jury
+earns a star.
 
     stet run --watch    # serves the page
     stet prove
@@ -31,8 +32,9 @@ It's written in Stet, whose pages are experimental. It has been tried only in Ch
 - **No wait is over 15 seconds.** Wherever a drop could reach a cup, it's raised there at least that often.
 - **Every trial takes a pause.** One unbroken hold that begins in the first ten seconds loses.
 - **The picture takes no press** after a verdict or during "Show me", and nor does a board that covers it.
-- **A double press leaves a new charge up.** For three quarters of a second after "Next charge" or
-  "Another night", no click, tap or key calls the jury. Of a mouse's buttons, only the main one ever does.
+- **A double press leaves a new charge up.** For three quarters of a second after "Next charge", "Another
+  night" or choosing a night, no click, tap or key calls the jury. Of a mouse's buttons, only the main one
+  ever does.
 
 ## The thirty nights
 
@@ -48,7 +50,7 @@ It's written in Stet, whose pages are experimental. It has been tried only in Ch
   buttons, "Start over" and "Show me" stay within the night.
 - **The calendar** opens from the night's number. It gives each night's trials won and its best votes out
   of 43, with a tick if all seven are won and a star for all 43. Choosing a night puts up its first
-  charge that isn't won, or else its first.
+  charge that isn't won, or else its first. Tab, Left and Right move between nights, and Escape closes it.
 - **The court stands still while the calendar is open.** Opening it lets go of the button, no press speaks
   or calls a jury, and closing it carries on from there.
 - **A vote counts only for the night and trial that it was won in,** and no saved vote is ever lost. Those
@@ -58,17 +60,19 @@ It's written in Stet, whose pages are experimental. It has been tried only in Ch
 
 ## The rules that it keeps
 
-These are proved, however the button is worked. Like any claim, they cover calls that return.
+These are proved for all thirty nights, however the button is worked. Nothing is proved for night 1
+alone. Like any claim, they cover calls that return.
 
 - **The stream's reach depends only on the water left,** and less water never reaches farther. Each
   drop is caught or missed at that reach, whenever it was poured.
 - **Every drop ends in one cup or on the floor,** and stays there. Each comes down 0.9 seconds after
   it left. It goes to the earliest seat among the undecided shades whose raised cups are under it, and
   is spilled only if there's none.
-- **A cupful wins a vote,** which is never taken back.
+- **A cupful wins a vote,** which is never taken back. A cupful is night 1's until night 10, five drops
+  more until night 20, and then ten more.
 - **Whoever is passed over is out of reach forever.** A shade is passed over just when too little water
   is left to fill its cup, and from then on its cup never gains or loses a drop.
-- **No cup is away for over 15 seconds.** In each of the seven trials, any 900 ticks have one at which a
+- **No cup is away for over 15 seconds.** In each of the 210 trials, any 900 ticks have one at which a
   shade's walk puts its raised cup under a given spot on its beat, out to the cup's rim. At the very ends
   of a beat that may be a single tick.
 - **Water runs only while pleading.** Then holding spends a drop each tick until the jar is dry, and
@@ -78,9 +82,9 @@ These are proved, however the button is worked. Like any claim, they cover calls
 - **Winning takes more votes for you than against.** A trial is called lost just when half of the jury
   or more are passed over. So it's never called lost when you've won, or won after it was called lost.
 - **"Show me" never saves to the record,** and the button doesn't work the spout during it. Adding a vote
-  to the record never lowers your best, or changes another trial's.
-- **Every trial has a timing that wins a majority.** The build finds one for each trial and plays it
-  through the real rules, and the proof checks that each hearing had its trial's jury, and was won.
+  to the record never lowers your best, or changes that of another trial or another night.
+- **Every trial has a timing that wins a majority.** The build finds one for each of the 210 and plays it
+  through the real rules. The proof shows that each hearing had its trial's jury and cupful, and was won.
 
 These are proved as far as a number or a yes or no. That the page draws them is only tested.
 
@@ -89,7 +93,10 @@ These are proved as far as a number or a yes or no. That the page draws them is 
   There's enough water to fill its cup starting with the post's drop, and not starting with the next.
 - The water left is rounded up, so it reads 0.0 only when the jar is dry.
 - A trial is marked as won just when your best vote is a majority, and starred when it's unanimous.
-- The trial to open the page at is the first that isn't won, if there is one.
+- A night is marked just when all its trials are won, and starred just when they're all unanimous.
+- The trial to open the page at is the first that isn't won, going round from the highest night with a
+  vote, or else night 1's first. A chosen night's is its own first that isn't won, or else its first.
+- The trial after a night's last is the next night's first, and night 1 follows night 30.
 
 This is where the proofs stop.
 
@@ -100,11 +107,26 @@ This is where the proofs stop.
   the jury from the picture.
 - For the record, they show that only `save_votes` and the mute button write to storage, and that
   `save_votes` is only given the player's own speeches. Its one line, and the reading back, are tested.
+  So are votes that were saved when there was only one night. A browser has no lock on its storage, so
+  two tabs that won votes within a few milliseconds of each other could lose one.
 - The claims about saving and the mouse's buttons assume Stet's experimental model of a page.
 - Nothing is proved about panics. An index or a sum that the compiler can't prove safe is checked at
   run time.
 
-These are only tested too.
+These are only tested, but on every one of the 210 trials, by the real rules.
+
+- Each winning timing wins every vote, and has no press or pause under a quarter of a second. With each
+  press up to 0.3 seconds early or late, but just as long, it loses at most 25 of 500 tries, and with
+  each up to a tenth of a second off, none.
+- One unbroken hold loses, at whichever tick of the first ten seconds it begins. One that begins later
+  can still be lucky.
+- The timing from the night before loses, and so does night 30's on night 1.
+- A jury is the size of night 1's, has no trade twice, keeps its charge's character, and ends with
+  someone who can catch the last drop. No shade is quicker than night 1's quickest.
+- No two nights give a charge the same list of trades, of beats or of rhythms.
+- The juries never change. They're constants of the build, and a test has their checksum.
+
+These are only tested too, on night 1 or a few of the others.
 
 - A second of speech is a second of water at 4, 10, 25 and 125 frames a second. A frame that stalls for
   a second costs about a quarter of a second of water. The button is read once a frame, so a press
@@ -116,16 +138,14 @@ These are only tested too.
 - A press on a control that doesn't end in a click leaves Space and Enter working the spout.
 - A double press leaves a new charge up, and the picture takes no press when it shouldn't.
 - A trial on the page plays out as the bare rules do, so a winning timing wins there too.
-- Each winning timing wins every vote, and has no press or pause under a quarter of a second. With each
-  press up to 0.3 seconds early or late, but just as long, it loses at most 25 of 500 tries, and with
-  each up to a tenth of a second off, none.
-- One unbroken hold loses every trial, at whichever tick of the first ten seconds it begins. One that
-  begins later can still be lucky.
+- The calendar's sums, choosing by mouse, finger and keyboard, and that the court stands still behind it.
 - The picture agrees with the rules: the arc, the cups and their trembling, the gold post, the jar's
-  level, the puddles and the signs. It all comes back after the browser resets its graphics.
-- The button, the figures, the captions, the verdicts, and saving from two tabs at once.
-- The picture, the button and the caption fit in 84 windows, from 320 by 568 either way up. On an upright
-  phone a board may have to be scrolled, and in a smaller window so may the picture.
+  level, the puddles, the signs and the moon. It all comes back after the browser resets its graphics.
+- The button, the figures, the captions, the charge's cupful, the verdicts, a phone's banner, and saving
+  from two tabs at once.
+- The picture, the buttons and the caption fit in 84 windows, from 320 by 568 either way up, and the
+  calendar in six. On an upright phone a charge or a verdict may have to be scrolled, and in a smaller
+  window so may the picture.
 - The title is at least 150 pixels wide, or isn't drawn, in 177 windows from 120 to 1280 wide.
 
 Which tunes are played is tested, but nobody has listened to them. The game needs sight.
@@ -137,16 +157,19 @@ It's all in site/src. The scripts in test/ cover what Stet's page tests have no 
 | Files | What they have |
 |-|-|
 | jar, shade, hearing, last_chance | The rules, in whole numbers |
-| trials, juries, trades, speeches | The charges, and who hears them |
+| charges, juries, trades, speeches | The charges, and who hears them on night 1 |
+| trials, lottery, lots | The month's 210 trials, and how the later juries are drawn |
 | speechwriter | The winning timings |
 | waiting | The proof that no wait is long |
 | sitting, record, court | A trial's phases, what's saved, and the page's state |
-| app, stage, button, boards, docket, tally, transcript, lettering | The views |
+| app, stage, button, boards, calendar, docket, tally, transcript, lettering | The views |
 | paint/ | The canvas, down to its brush and its alphabet. Start at scene.stet |
 | notes, sound | The drips and the lyre |
 
-Of Stet's parts it uses the look and the icons, and leaves these three.
+Of Stet's parts it uses the look, the icons, and for the calendar widgets/dialog and widgets/list_keys.
+It leaves these.
 
-- widgets/dialog is modal, and the button and the list of trials have to work while a board is up.
+- widgets/dialog isn't used for a charge or a verdict, since the buttons have to work while one is up.
+- extra/data_table is for rows to sort and filter, and the calendar is thirty buttons on one small screen.
 - widgets/shortcuts hears a key go down, and this game also needs to hear it come up.
 - widgets/tabs selects on an arrow key, which would throw away a speech in progress.

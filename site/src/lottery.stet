@@ -6,7 +6,7 @@ import ./charges { Charge }
 import ./shade { Shade }
 import ./trades { Trade }
 
-// A cup that's any nearer is at the jar, and a shade that's any farther leaves the picture.
+// No beat goes nearer or farther than the first night's do.
 const street_start = 20
 const street_end = 910
 
