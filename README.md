@@ -36,6 +36,22 @@ It's written in Stet, whose pages are experimental. It has been tried only in Ch
   night" or choosing a night, no click, tap or key calls the jury. Of a mouse's buttons, only the main one
   ever does.
 
+## Taking the cord
+
+**A question for the owner:** should the votes that Lysias won be saved once you take his cord? The ticket
+makes the speech yours, but doesn't lift the rule that "Show me" never counts. So for now they aren't.
+
+- **"Plead it yourself" takes the cord from Lysias** as soon as a mouse, a finger, Space or Enter goes
+  down. It moves no drop and no shade, and jurors who are stepping down carry on.
+- **The spout stops,** and he pours nothing more. That press doesn't speak, however long it lasts. The
+  next one does.
+- **The speech is then yours,** with your button, captions and verdict. The verdict counts every vote.
+- **The record keeps only the votes that you won.** A vote is won by whoever poured the drop that filled
+  the cup, so it's his even if that drop was still in the air. The verdict says how many were his.
+- **There's no cord to take once the jar is dry or nobody is undecided.** Then "Plead it yourself" starts
+  the trial afresh. Until then, his caption says that you can take it.
+- **Nobody takes the cord** by pressing the picture, or while the calendar is open.
+
 ## The thirty nights
 
 - **Every night has the same seven charges,** speeches and numbers of jurors. Each has its own juries,
