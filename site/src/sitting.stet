@@ -13,6 +13,7 @@ pub const ceremony_ticks = 2 * ticks_per_second
 
 pub type Sitting {
   pub readonly trial: Trial,
+  // Who has the cord now.
   pub readonly speaker: Speaker,
   pub readonly hearing: Hearing,
   pub readonly phase: Phase = :charge,
@@ -26,8 +27,12 @@ pub type Sitting {
   // The votes are counted as soon as the whole jar is in cups or on the floor, and no sooner.
   claim (@phase is :count | :verdict) == (@hearing.cups.sum() + @hearing.spilled == jarful)
   claim if @phase is :summons | :count { 0 <= @ticks_in_phase < ceremony_ticks }
-  // Nobody can take over another's speech, or carry its votes to another trial.
-  claim every method { @speaker == old @speaker and @trial == old @trial }
+  // Nobody can carry a speech's votes to another trial.
+  claim every method { @trial == old @trial }
+  // The cord never goes back to the speechwriter.
+  claim every method {
+    if old @speaker == :player { @speaker == :player }
+  }
   // Water runs only while pleading.
   claim every pub method {
     old @phase == :pleading or @hearing.water() == old @hearing.water()
@@ -41,10 +46,29 @@ pub fn Sitting.new(trial: Trial, speaker: Speaker = :player) -> Sitting {
 
 pub fn Sitting.summon(edit self) {
   claim if old @phase == :charge { @phase == :summons } else { identical(self, old self) }
+  claim @speaker == old @speaker
 
   if @phase != :charge { return }
   @phase = :summons
   @ticks_in_phase = 0
+}
+
+pub fn Sitting.has_cord_to_take(self) -> Bool {
+  @speaker == :speechwriter and match @phase {
+    :summons => true
+    :pleading => @hearing.water() > 0 and @hearing.minds().has(:undecided)
+    :charge | :count | :verdict => false
+  }
+}
+
+pub fn Sitting.take_cord(edit self) {
+  claim @speaker == if old @has_cord_to_take() { :player } else { old @speaker }
+
+  // No drop and no shade moves, and a summons doesn't begin again.
+  claim identical(@hearing, old @hearing) and identical(@decided_at, old @decided_at)
+  claim @phase == old @phase and @ticks_in_phase == old @ticks_in_phase
+
+  if @has_cord_to_take() { @speaker = :player }
 }
 
 pub fn Sitting.tick(edit self, is_held: Bool) {
@@ -60,6 +84,7 @@ pub fn Sitting.tick(edit self, is_held: Bool) {
   }
 
   claim if old @phase == :pleading { @hearing.clock == old @hearing.clock + 1 }
+  claim @speaker == old @speaker
 
   // The phases come in order, and a charge waits for the player.
   claim if @phase == old @phase { @ticks_in_phase == old @ticks_in_phase + 1 }

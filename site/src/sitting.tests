@@ -58,3 +58,61 @@ test "a juror's decision is timed from the tick on which it was made" {
   sitting.run(30, is_held: false)
   expect sitting.since_decided(0) == 30
 }
+
+// The speechwriter's speech, this long after the jury was called.
+fn shown(trial: Trial, ticks: Int) -> Sitting {
+  var sitting = Sitting(trial, speaker: :speechwriter)
+  sitting.summon()
+  sitting.run(ticks, is_held: false)
+  sitting
+}
+
+// Takes the cord after this long, or else at the last tick when there's one to take.
+fn taken(trial: Trial, ticks: Int) -> Sitting {
+  var scout = shown(trial, 1), last = 0
+  while last < ticks and scout.has_cord_to_take() {
+    scout.tick(false)
+    last += 1
+  }
+
+  var sitting = shown(trial, last)
+  sitting.take_cord()
+  sitting
+}
+
+// No speech of his lasts two minutes.
+type Watch = Int where 0 <= it <= 120 * ticks_per_second
+
+test "a speech that's taken over plays as if one hand had made his presses and then the player's" (
+  trial: Trial,
+  watch: Watch,
+  spells: List<u8>,
+) {
+  set_time_limit(120s)
+  var sitting = taken(trial, watch), hearing = trial.open()
+  sitting.run(max(120 - watch, 0), is_held: true)
+  timing = winning_timing(trial)
+  for clock in 0..sitting.hearing.clock { hearing.tick(timing.is_held(clock)) }
+  for i, ticks in spells {
+    sitting.run(ticks, is_held: i % 2 == 1)
+    for _ in 0..ticks { hearing.tick(i % 2 == 1) }
+  }
+
+  expect sitting.speaker == :player and sitting.hearing == hearing
+}
+
+test "there's a cord to take until the tick on which the last shade is won" {
+  // The fisher's cup fills at 2000, with water left.
+  (ticks, speaker) = each((1999, Speaker.player), (2000, Speaker.speechwriter))
+  var sitting = shown(Trial(1, :stump), 120 + ticks)
+  sitting.take_cord()
+  expect sitting.speaker == speaker and sitting.hearing.water() > 0
+}
+
+test "the cord can be taken with one drop in the jar, and not with none" {
+  (water, speaker) = each((1, Speaker.player), (0, Speaker.speechwriter))
+  var sitting = shown(Trial(1, :rooster), 0)
+  while sitting.hearing.water() > water { sitting.tick(false) }
+  sitting.take_cord()
+  expect sitting.speaker == speaker and sitting.hearing.minds().has(:undecided)
+}
