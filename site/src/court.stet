@@ -137,7 +137,8 @@ fn tick() {
   if @sitting.hearing.votes() > votes_before and not @is_watching { save_votes(@sitting) }
 }
 
-// The claims in app.stet say who may call this.
+// The claims in app.stet say who may call this. The votes that the speechwriter won are left out.
 fn save_votes(heard: Sitting) {
-  @saved.change(it => it.add(heard.trial, heard.hearing.votes()))
+  votes = heard.player_votes()
+  if votes > 0 { @saved.change(it => it.add(heard.trial, votes)) }
 }

@@ -1,6 +1,6 @@
 // A trial from the reading of the charge to the verdict, which is a hearing and its ceremony.
 import ./hearing { Hearing }
-import ./jar { jarful, ticks_per_second }
+import ./jar { Water, jarful, ticks_per_second }
 import ./speechwriter { winning_timing }
 import ./trials { Trial }
 
@@ -20,6 +20,8 @@ pub type Sitting {
   pub readonly ticks_in_phase: Int = 0,
   // When each seat made up its mind, by the hearing's clock.
   decided_at: Map<Int, Int> = Map(),
+  // How many drops had left the jar when the player took the cord.
+  taken_after: Water = 0,
 }
   claim @hearing.jury == @trial.jury() and @hearing.cupful == @trial.cupful()
   // The jar is full until the jury is down.
@@ -29,9 +31,9 @@ pub type Sitting {
   claim if @phase is :summons | :count { 0 <= @ticks_in_phase < ceremony_ticks }
   // Nobody can carry a speech's votes to another trial.
   claim every method { @trial == old @trial }
-  // The cord never goes back to the speechwriter.
+  // The cord never goes back to the speechwriter, and no more of the water becomes his.
   claim every method {
-    if old @speaker == :player { @speaker == :player }
+    if old @speaker == :player { @speaker == :player and @taken_after == old @taken_after }
   }
   // Water runs only while pleading.
   claim every pub method {
@@ -40,6 +42,7 @@ pub type Sitting {
 
 pub fn Sitting.new(trial: Trial, speaker: Speaker = :player) -> Sitting {
   claim result.trial == trial and result.speaker == speaker and result.phase == :charge
+  claim result.speechwriter_drops() == 0
 
   Sitting { trial, speaker, hearing: trial.open() }
 }
@@ -68,7 +71,28 @@ pub fn Sitting.take_cord(edit self) {
   claim identical(@hearing, old @hearing) and identical(@decided_at, old @decided_at)
   claim @phase == old @phase and @ticks_in_phase == old @ticks_in_phase
 
-  if @has_cord_to_take() { @speaker = :player }
+  // What he has poured stays his.
+  claim @speechwriter_drops() == old @speechwriter_drops()
+
+  if not @has_cord_to_take() { return }
+  @taken_after = @hearing.poured_at.size
+  @speaker = :player
+}
+
+// His drops are the first to leave the jar.
+fn Sitting.speechwriter_drops(self) -> Water {
+  if @speaker == :speechwriter { @hearing.poured_at.size } else { @taken_after }
+}
+
+// A vote belongs to whoever poured the drop that filled the cup, whenever that came down.
+pub fn Sitting.player_votes(self) -> Int {
+  own_fates = @hearing.fates[min(@speechwriter_drops(), @hearing.fates.size)..]
+  var votes = 0
+  for seat, mind in @hearing.minds() {
+    if mind == :won and own_fates.has(:cup(seat)) { votes += 1 }
+  }
+
+  votes
 }
 
 pub fn Sitting.tick(edit self, is_held: Bool) {

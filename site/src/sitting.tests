@@ -116,3 +116,24 @@ test "the cord can be taken with one drop in the jar, and not with none" {
   sitting.take_cord()
   expect sitting.speaker == speaker and sitting.hearing.minds().has(:undecided)
 }
+
+test "a vote is the speechwriter's if he poured its last drop, even one that's still in the air" {
+  // The oarsman's cup fills at 269, with the drop that left at 215.
+  (ticks, own_votes) = each((0, 1), (214, 1), (215, 0), (268, 0), (269, 0))
+  var sitting = taken(Trial(1, :stump), 120 + ticks)
+  sitting.run(300, is_held: true)
+  expect sitting.hearing.votes() == 1 and sitting.player_votes() == own_votes
+}
+
+test "the player's votes are those that wouldn't have come by keeping silent" (
+  trial: Trial,
+  watch: Watch,
+) {
+  set_time_limit(120s)
+  var silent = taken(trial, watch), sitting = copy silent
+  silent.run(2 * ticks_per_second, is_held: false)
+  timing = winning_timing(trial)
+  while sitting.phase != :verdict { sitting.tick(timing.is_held(sitting.hearing.clock)) }
+  expect silent.player_votes() == 0
+  expect sitting.player_votes() == trial.jury().size - silent.hearing.votes()
+}
