@@ -20,7 +20,8 @@ pub type Grip = key(Text) | pointer(Int)
 // What the button does whenever it isn't for speaking.
 pub table Step | label: Str {
   summon       | "Call the jury"
-  take_over    | "Plead it yourself"
+  take_cord    | "Plead it yourself"
+  start_afresh | "Plead it yourself"
   retry        | "Plead again"
   next_trial   | "Next charge"
   next_night   | "Another night"
@@ -46,7 +47,8 @@ pub live is_held = @can_speak and @grips.size > 0
 pub live is_acquitted = @sitting.hearing.has_majority()
 
 pub live step: Step? = match @phase {
-  _ if @is_watching => :take_over
+  _ if @sitting.has_cord_to_take() => :take_cord
+  _ if @is_watching => :start_afresh
   :charge => :summon
   :verdict if not @is_acquitted => :retry
   :verdict if @trial.charge == :living => :next_night
@@ -59,7 +61,8 @@ pub fn proceed() {
   next = @step else return
   match next {
     :summon => if not is_double_press() { @sitting.summon() }
-    :take_over | :retry => start_over(:player)
+    :take_cord => @sitting.take_cord()
+    :start_afresh | :retry => start_over(:player)
     :next_trial | :next_night => move_on(@trial.next())
   }
 }

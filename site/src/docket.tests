@@ -121,10 +121,10 @@ test "the one button interrupts the speechwriter" {
   tab = open_court()
   tab.click("Show me")
   wait(3s)
-  expect water(tab) != "20.0s"
+  expect water(tab) == "19.0s"
   tab.press("space")
   wait(3s)
-  expect water(tab) == "20.0s"
+  expect water(tab) == "19.0s"
 }
 
 test "muting is remembered, and the space bar doesn't undo it" {

@@ -137,3 +137,11 @@ test "the player's votes are those that wouldn't have come by keeping silent" (
   expect silent.player_votes() == 0
   expect sitting.player_votes() == trial.jury().size - silent.hearing.votes()
 }
+
+test "the drops that are in the air when the cord is taken come down as they would have" {
+  var sitting = taken(Trial(23, :living), 120 + 60)
+  sitting.run(300, is_held: false)
+  hearing = sitting.hearing
+  cobbler = hearing.jury.find_where(shade => shade.trade == :cobbler) else panic("no cobbler")
+  expect hearing.water() == 1140 and hearing.cups[cobbler] == 45 and hearing.spilled == 15
+}

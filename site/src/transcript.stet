@@ -25,6 +25,7 @@ pub view Caption() {
       <p>
         "Lysias the speechwriter has the cord. See how he waits for a cup to come to him, "
         "and speaks before it gets there."
+        if court.step == :take_cord { " You can take the cord with Space or the button." }
       </p>
     } else if court.sitting.hearing.is_lost() and court.sitting.hearing.water() > 0 {
       <p>"You have passed over too many to win. Speak on for pride, or start over."</p>

@@ -1,0 +1,152 @@
+// Taking the cord from Lysias, on the page.
+import test_tabs { BrowserTab, css, wait }
+import ./playing { choose_night, figures, open_calendar, open_court, water }
+
+with test_tabs
+
+// Lysias begins to plead two seconds after this.
+fn show_the_stump() -> BrowserTab {
+  tab = open_court()
+  tab.set_frame_rate(4)
+  tab.click("III, The Olive Stump, not yet won")
+  wait(1s)
+  tab.click("Show me")
+  tab
+}
+
+fn offers_cord(tab: BrowserTab) -> Bool { tab.has_text(css(".caption"), "You can take the cord") }
+
+test "taking the cord stops the spout where it is, and the rest of the speech is the player's" {
+  set_time_limit(120s)
+  tab = show_the_stump()
+  wait(4s)
+  expect offers_cord(tab)
+  tab.click("Plead it yourself")
+  for pause in [0s, 7s] {
+    wait(pause)
+    expect figures(tab) == ["0", "2", "3", "18.0s"] and tab.is_visible("Hold to speak")
+    expect tab.is_visible(css(".caption .transcript")) and not offers_cord(tab)
+  }
+
+  tab.key_down("space")
+  wait(22s)
+  expect tab.texts(css("h2, #button")) == ["Guilty", "Plead again"]
+  expect tab.is_visible("0 for you, 3 against")
+  expect tab.texts(css(".lost li")) == ["Oarsman 130 of 210", "Smith 27 of 210", "Fisher 0 of 210"]
+  expect tab.is_visible("Of 1,200 drops, 157 in cups and 1,043 on the floor")
+}
+
+test "the key that takes the cord never speaks, his drops come down, and the picture then speaks" {
+  set_time_limit(120s)
+  key = each("space", "enter")
+  tab = open_court()
+  tab.set_frame_rate(4)
+  choose_night(tab, 23)
+  tab.click("VII, Being Alive, not yet won")
+  wait(1s)
+  tab.click("Show me")
+  wait(3s)
+  tab.key_down(key)
+  for _ in 0..10 {
+    wait(500ms)
+    tab.key_repeat(key)
+    expect water(tab) == "19.0s"
+  }
+
+  tab.key_up(key)
+  tab.hover(css("canvas"))
+  tab.pointer_down()
+  wait(500ms)
+  tab.pointer_up()
+  wait(1s)
+  expect water(tab) == "18.5s"
+}
+
+test "jurors who are stepping down carry on, and the whole jar and its votes are the player's" {
+  set_time_limit(120s)
+  tab = show_the_stump()
+  wait(1s)
+  expect offers_cord(tab)
+  tab.tap("Plead it yourself")
+  tab.key_down("space")
+  for reading in ["20.0s", "19.0s"] {
+    wait(1s)
+    expect water(tab) == reading
+  }
+
+  wait(23s)
+  expect tab.texts(css("h2")) == ["Guilty"] and tab.is_visible("1 for you, 2 against")
+  expect tab.texts(css(".lost li")) == ["Smith 190 of 210", "Fisher 17 of 210"]
+  open_calendar(tab)
+  expect tab.is_visible("Night 1, 0 won, 1 of 43, not yet won")
+}
+
+test "with nobody undecided, in the count and at his verdict, the trial starts afresh" {
+  set_time_limit(120s)
+  (time, left, boards) = each((34s, "1.5s", 0), (37s, "0.0s", 0), (39s, "0.0s", 1))
+  tab = show_the_stump()
+  wait(2s + time)
+  expect figures(tab) == ["3", "2", "0", left] and tab.count(css(".board")) == boards
+  expect not offers_cord(tab)
+  tab.click("Plead it yourself")
+  expect figures(tab) == ["0", "2", "3", "20.0s"] and tab.is_visible("Hold to speak")
+
+  // The jury has to step down again.
+  tab.key_down("space")
+  wait(3s)
+  expect water(tab) == "19.0s"
+}
+
+test "neither the picture nor the key that closes the calendar takes the cord" {
+  set_time_limit(120s)
+  tab = open_court()
+  tab.set_frame_rate(4)
+  tab.click("Show me")
+  wait(3s)
+  tab.click(css("canvas"))
+  tab.tap(css("canvas"))
+  open_calendar(tab)
+  tab.press_in("Close", "space")
+  expect offers_cord(tab)
+  wait(40s)
+  expect tab.is_visible("5 for Lysias, 0 against")
+}
+
+test "once the cord is taken, Show me and Start over still begin again" {
+  set_time_limit(120s)
+  control = each("Show me", "Start over")
+  tab = show_the_stump()
+  wait(4s)
+  tab.click("Plead it yourself")
+  tab.click(control)
+  wait(2s)
+  expect figures(tab) == ["0", "2", "3", "20.0s"]
+  if control == "Show me" {
+    wait(39s)
+    expect tab.is_visible("3 for Lysias, 0 against")
+  } else {
+    wait(5s)
+    expect water(tab) == "20.0s"
+    tab.key_down("space")
+    wait(1s)
+    expect water(tab) == "19.0s"
+  }
+}
+
+test "the verdict counts the votes that Lysias won, and the record doesn't" {
+  set_time_limit(120s)
+
+  // At 33 seconds he has filled two cups, and the drop that fills the third is in the air. At 14 he
+  // has filled one, and at 2 he has only begun it.
+  (time, verdict, saved) = each<(Duration, Text, Text?)>(
+    (33s, "3 for you, 0 against", none),
+    (14s, "3 for you, 0 against", `{"best_votes":{"stump":2}}`),
+    (2s, "1 for you, 2 against", `{"best_votes":{"stump":1}}`),
+  )
+  tab = show_the_stump()
+  wait(2s + time)
+  tab.press("space")
+  tab.key_down("space")
+  wait(22s)
+  expect tab.is_visible(verdict) and tab.stored(:local, "record") == saved
+}
