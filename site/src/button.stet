@@ -11,6 +11,14 @@ pub fn on_pointer_down(event: PointerEvent) {
   if court.phase == :charge { court.proceed() } else { court.hold(:pointer(event.id)) }
 }
 
+// The cord is taken as the press goes down. Lysias would pour on until its click, and by then there
+// might be nothing left to take.
+fn on_step_down(event: PointerEvent) {
+  claim if event.button != 0 { court.proceed never called }
+
+  if event.button == 0 and court.step == :take_cord { court.proceed() }
+}
+
 pub fn on_key_down(event: KeyEvent) {
   // A Mac doesn't report a key that comes up while Command is down.
   if event.meta { court.release_all() }
@@ -46,7 +54,9 @@ pub fn listen_for_release() {
 // These are two elements, so that letting go of a long speech can't click the one that follows it.
 pub view TheButton() {
   if court.step is some(step) {
-    <button id="button" on.click={court.proceed()}>{step.label}</button>
+    <button id="button" on.pointerdown={on_step_down(event)} on.click={court.proceed()}>
+      {step.label}
+    </button>
   } else {
     <button
       id="button"

@@ -62,6 +62,81 @@ test "the key that takes the cord never speaks, his drops come down, and the pic
   expect water(tab) == "18.5s"
 }
 
+fn press_down(tab: BrowserTab, is_finger: Bool) {
+  if is_finger {
+    tab.finger_down(css("#button"), 40.0, 20.0)
+  } else {
+    tab.hover(css("#button"))
+    tab.pointer_down()
+  }
+}
+
+fn let_go(tab: BrowserTab, is_finger: Bool) {
+  if is_finger { tab.finger_up() } else { tab.pointer_up() }
+}
+
+test "a mouse or a finger takes the cord as it goes down, and only the next press speaks" {
+  set_time_limit(120s)
+  is_finger = each(false, true)
+  tab = show_the_stump()
+  wait(3s)
+  tab.right_click("Plead it yourself")
+  wait(1s)
+  for reading in ["18.0s", "16.0s"] {
+    press_down(tab, is_finger)
+    wait(2s)
+    expect tab.is_visible("Hold to speak")
+    let_go(tab, is_finger)
+    wait(1s)
+    expect water(tab) == reading
+  }
+}
+
+test "Space speaks after a press has taken the cord, whichever control had the focus" {
+  set_time_limit(120s)
+  tab = show_the_stump()
+  tab.focus(each("Start over", "Plead it yourself"))
+  wait(4s)
+  if each(false, true) { tab.tap("Plead it yourself") } else { tab.click("Plead it yourself") }
+  tab.key_down("space")
+  wait(1s)
+  expect water(tab) == "17.0s"
+}
+
+test "a press that takes the cord and lasts until the verdict doesn't dismiss it" {
+  set_time_limit(120s)
+  is_finger = each(false, true)
+  tab = show_the_stump()
+  wait(35s)
+  press_down(tab, is_finger)
+  wait(6s)
+  let_go(tab, is_finger)
+  expect tab.texts(css("h2, #button")) == ["Remembered by all", "Next charge"]
+}
+
+test "a press on the button behind the calendar doesn't take the cord" {
+  set_time_limit(120s)
+  is_finger = each(false, true)
+  tab = show_the_stump()
+  wait(3s)
+  button = tab.bounding_box(css("#button"))
+  open_calendar(tab)
+  wait(1s)
+  calendar = tab.bounding_box(css(".calendar"))
+  (x, y) = (button.x + button.width - 20.0 - calendar.x, button.y + 20.0 - calendar.y)
+  if is_finger {
+    tab.finger_down(css(".calendar"), x, y)
+  } else {
+    tab.point_at(css(".calendar"), x, y)
+    tab.pointer_down()
+  }
+
+  let_go(tab, is_finger)
+  tab.press("escape")
+  wait(1s)
+  expect offers_cord(tab)
+}
+
 test "jurors who are stepping down carry on, and the whole jar and its votes are the player's" {
   set_time_limit(120s)
   tab = show_the_stump()
