@@ -30,11 +30,17 @@ pub view VerdictBoard() {
   live speaker = if court.is_watching { "Lysias" } else { "you" }
   live ayes = court.sitting.hearing.votes()
   live nays = court.sitting.hearing.jury.size - @ayes
+  live borrowed = if court.is_watching { 0 } else { @ayes - court.sitting.player_votes() }
   live caught = court.sitting.hearing.cups.sum()
   live spilled = court.sitting.hearing.spilled
 
   <section class="board">
-    <p class="small-print">"{@ayes} for {@speaker}, {@nays} against"</p>
+    <p class="small-print terms">
+      <span>"{@ayes} for {@speaker}, {@nays} against"</span>
+      if @borrowed > 0 {
+        <span>"Your record omits the {@borrowed} that Lysias won"</span>
+      }
+    </p>
     <h2 class.won={court.is_acquitted}><Lettering text={verdict(court.is_acquitted, @nays)}/></h2>
     <p class="lead">
       if court.is_acquitted {

@@ -213,15 +213,20 @@ test "the verdict counts the votes that Lysias won, and the record doesn't" {
 
   // At 33 seconds he has filled two cups, and the drop that fills the third is in the air. At 14 he
   // has filled one, and at 2 he has only begun it.
-  (time, verdict, saved) = each<(Duration, Text, Text?)>(
-    (33s, "3 for you, 0 against", none),
-    (14s, "3 for you, 0 against", `{"best_votes":{"stump":2}}`),
-    (2s, "1 for you, 2 against", `{"best_votes":{"stump":1}}`),
-  )
+  (time, votes, his) = each((33s, 3, 3), (14s, 3, 1), (2s, 1, 0))
   tab = show_the_stump()
   wait(2s + time)
   tab.press("space")
   tab.key_down("space")
   wait(22s)
-  expect tab.is_visible(verdict) and tab.stored(:local, "record") == saved
+  var terms: List<Text> = ["{votes} for you, {3 - votes} against"]
+  if his > 0 { terms.push("Your record omits the {his} that Lysias won") }
+  expect tab.texts(css(".terms span")) == terms
+
+  saved = tab.stored(:local, "record")
+  if his == votes {
+    expect saved is none
+  } else {
+    expect saved == "\{\"best_votes\":\{\"stump\":{votes - his}}}"
+  }
 }
