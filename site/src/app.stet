@@ -10,7 +10,10 @@ import ./tally { Tally }
 import ./transcript { Caption }
 
 // "Show me" never changes the record: only the player's votes are saved, and only in one place.
-claim before court.save_votes(heard) { heard.speaker == :player }
+claim before court.save_votes(heard, votes) {
+  heard.speaker == :player and votes == heard.player_votes() and votes > 0
+}
+
 claim never uses Storage.set except [court.save_votes, sound.toggle]
 
 view Page() {

@@ -137,11 +137,11 @@ fn tick() {
   votes_before = @sitting.hearing.votes()
   @sitting.tick(@grips.size > 0)
   for note in notes_for(@sitting) { sound.play(note) }
-  if @sitting.hearing.votes() > votes_before and not @is_watching { save_votes(@sitting) }
+  if @sitting.hearing.votes() > votes_before {
+    votes = @sitting.player_votes()
+    if votes > 0 { save_votes(@sitting, votes) }
+  }
 }
 
-// The claims in app.stet say who may call this. The votes that the speechwriter won are left out.
-fn save_votes(heard: Sitting) {
-  votes = heard.player_votes()
-  if votes > 0 { @saved.change(it => it.add(heard.trial, votes)) }
-}
+// The claims in app.stet say who may call this.
+fn save_votes(heard: Sitting, votes: Int) { @saved.change(it => it.add(heard.trial, votes)) }

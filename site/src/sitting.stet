@@ -1,5 +1,5 @@
 // A trial from the reading of the charge to the verdict, which is a hearing and its ceremony.
-import ./hearing { Hearing }
+import ./hearing { Fate, Hearing }
 import ./jar { Water, jarful, ticks_per_second }
 import ./speechwriter { winning_timing }
 import ./trials { Trial }
@@ -29,6 +29,7 @@ pub type Sitting {
   // The votes are counted as soon as the whole jar is in cups or on the floor, and no sooner.
   claim (@phase is :count | :verdict) == (@hearing.cups.sum() + @hearing.spilled == jarful)
   claim if @phase is :summons | :count { 0 <= @ticks_in_phase < ceremony_ticks }
+  claim @taken_after <= @hearing.poured_at.size
   // Nobody can carry a speech's votes to another trial.
   claim every method { @trial == old @trial }
   // The cord never goes back to the speechwriter, and no more of the water becomes his.
@@ -65,7 +66,10 @@ pub fn Sitting.has_cord_to_take(self) -> Bool {
 }
 
 pub fn Sitting.take_cord(edit self) {
-  claim @speaker == if old @has_cord_to_take() { :player } else { old @speaker }
+  spec is_anything_left = old @hearing.water() > 0 and (old @hearing).minds().has(:undecided)
+  spec is_taken = old @phase == :summons or (old @phase == :pleading and is_anything_left)
+  claim @speaker == if is_taken { :player } else { old @speaker }
+  claim (@speaker != old @speaker) == old @has_cord_to_take()
 
   // No drop and no shade moves, and a summons doesn't begin again.
   claim identical(@hearing, old @hearing) and identical(@decided_at, old @decided_at)
@@ -86,13 +90,35 @@ fn Sitting.speechwriter_drops(self) -> Water {
 
 // A vote belongs to whoever poured the drop that filled the cup, whenever that came down.
 pub fn Sitting.player_votes(self) -> Int {
+  spec his_fates = @hearing.fates[..min(@speechwriter_drops(), @hearing.fates.size)]
+  claim result == @hearing.votes() - cups_filled(his_fates, @hearing.jury.size, @hearing.cupful)
+
+  // Nobody earns a vote just by watching.
+  claim if @speechwriter_drops() == @hearing.poured_at.size { result == 0 }
+
+  // A player who poured every drop keeps every vote.
+  claim if @speechwriter_drops() == 0 { result == @hearing.votes() }
+
   own_fates = @hearing.fates[min(@speechwriter_drops(), @hearing.fates.size)..]
   var votes = 0
   for seat, mind in @hearing.minds() {
+    invariant votes + cups_filled(his_fates, seat, @hearing.cupful)
+      == @hearing.minds()[..seat].count(it => it == :won)
+
+    spec his = his_fates.count(fate => fate == :cup(seat))
+    spec own = own_fates.count(fate => fate == :cup(seat))
+    prove his + own == @hearing.cups[seat] and (own > 0) == own_fates.has(:cup(seat))
+    prove cups_filled(his_fates, seat + 1, @hearing.cupful)
+      == cups_filled(his_fates, seat, @hearing.cupful) + if his >= @hearing.cupful { 1 } else { 0 }
+
     if mind == :won and own_fates.has(:cup(seat)) { votes += 1 }
   }
 
   votes
+}
+
+spec fn cups_filled(fates: [Fate], seats: Int, cupful: Int) -> Int {
+  range_list(0, seats).count(seat => fates.count(fate => fate == :cup(seat)) >= cupful)
 }
 
 pub fn Sitting.tick(edit self, is_held: Bool) {
@@ -108,7 +134,14 @@ pub fn Sitting.tick(edit self, is_held: Bool) {
   }
 
   claim if old @phase == :pleading { @hearing.clock == old @hearing.clock + 1 }
+
+  // The hearing can't tell whose hand is on the cord.
+  claim if old @phase == :pleading { @hearing == after_tick(old @hearing, is_pulled) }
+
+  // The cord doesn't change hands by itself, and a drop is his only if he has it.
   claim @speaker == old @speaker
+  claim @speechwriter_drops() - old @speechwriter_drops()
+    == if @speaker == :player { 0 } else { old @hearing.water() - @hearing.water() }
 
   // The phases come in order, and a charge waits for the player.
   claim if @phase == old @phase { @ticks_in_phase == old @ticks_in_phase + 1 }
@@ -132,6 +165,12 @@ pub fn Sitting.tick(edit self, is_held: Bool) {
   next = phase_after(@phase, ticks == ceremony_ticks, @hearing.is_over())
   @ticks_in_phase = if next == @phase { ticks } else { 0 }
   @phase = next
+}
+
+spec fn after_tick(before: Hearing, is_pulled: Bool) -> Hearing {
+  var hearing = before
+  hearing.tick(is_pulled)
+  hearing
 }
 
 // How long ago a juror was won or passed over.
