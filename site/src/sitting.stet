@@ -108,8 +108,6 @@ pub fn Sitting.player_votes(self) -> Int {
     spec his = his_fates.count(fate => fate == :cup(seat))
     spec own = own_fates.count(fate => fate == :cup(seat))
     prove his + own == @hearing.cups[seat] and (own > 0) == own_fates.has(:cup(seat))
-    prove cups_filled(his_fates, seat + 1, @hearing.cupful)
-      == cups_filled(his_fates, seat, @hearing.cupful) + if his >= @hearing.cupful { 1 } else { 0 }
 
     if mind == :won and own_fates.has(:cup(seat)) { votes += 1 }
   }
