@@ -8,9 +8,9 @@ you, and votes for you. **Let go** to wait, which costs nothing. The × marks wh
 come down, about a second later. Only a gold cup catches, and it trembles before it's lowered. The gold
 post marks where its shade has to start catching every drop.
 
-"Show me" has Lysias the speechwriter play a winning timing, which doesn't count as yours. The nights and
-their trials can be played in any order, and the browser keeps your best vote in each. A unanimous jury
-earns a star.
+"Show me" has Lysias the speechwriter play a winning timing, which doesn't count as yours. "Plead it
+yourself" takes the cord from him, wherever he has got to. The nights and their trials can be played in
+any order, and the browser keeps your best vote in each. Winning every vote yourself earns a star.
 
     stet run --watch    # serves the page
     stet prove
@@ -31,7 +31,8 @@ It's written in Stet, whose pages are experimental. It has been tried only in Ch
 - **The charge gives the cupful,** and the verdict names each lost juror with what they caught.
 - **No wait is over 15 seconds.** Wherever a drop could reach a cup, it's raised there at least that often.
 - **Every trial takes a pause.** One unbroken hold that begins in the first ten seconds loses.
-- **The picture takes no press** after a verdict or during "Show me", and nor does a board that covers it.
+- **The picture takes no press** after a verdict or while Lysias has the cord, and nor does a board that
+  covers it.
 - **A double press leaves a new charge up.** For three quarters of a second after "Next charge", "Another
   night" or choosing a night, no click, tap or key calls the jury. Of a mouse's buttons, only the main one
   ever does.
@@ -48,6 +49,7 @@ makes the speech yours, but doesn't lift the rule that "Show me" never counts. S
 - **The speech is then yours,** with your button, captions and verdict. The verdict counts every vote.
 - **The record keeps only the votes that you won.** A vote is won by whoever poured the drop that filled
   the cup, so it's his even if that drop was still in the air. The verdict says how many were his.
+  A trial is marked as won only if yours alone are a majority.
 - **There's no cord to take once the jar is dry or nobody is undecided.** Then "Plead it yourself" starts
   the trial afresh. Until then, his caption says that you can take it.
 - **Nobody takes the cord** by pressing the picture, or while the calendar is open.
@@ -97,8 +99,14 @@ alone. Like any claim, they cover calls that return.
   floor add up to the jar, and no vote changes after that.
 - **Winning takes more votes for you than against.** A trial is called lost just when half of the jury
   or more are passed over. So it's never called lost when you've won, or won after it was called lost.
-- **"Show me" never saves to the record,** and the button doesn't work the spout during it. Adding a vote
-  to the record never lowers your best, or changes that of another trial or another night.
+- **The cord can be taken** just while the jurors step down, or Lysias pleads with water in the jar and
+  someone undecided. Until it's taken, the button doesn't work the spout.
+- **Taking the cord moves no drop and no shade,** and doesn't set back the jurors' stepping down. Each
+  tick of pleading is a tick of the same rules, with his press if he has the cord and yours if you do.
+- **Once you have the cord, Lysias pours nothing more,** and it never goes back to him in that speech.
+- **Lysias's votes are never saved.** Nothing is while he has the cord, or before a drop of yours has
+  left the jar. The number that's saved is the votes, less the cups that his drops alone filled.
+- **Adding a vote to the record** never lowers your best, or changes that of another trial or another night.
 - **Every trial has a timing that wins a majority.** The build finds one for each of the 210 and plays it
   through the real rules. The proof shows that each hearing had its trial's jury and cupful, and was won.
 
@@ -119,12 +127,12 @@ This is where the proofs stop.
 - They take each shade's walk, and the times when its cup is up, as they're defined. Those are tested,
   and so is that an earlier seat is a farther shade.
 - They're in ticks, and start from whether the button is held. Turning frames into ticks and presses
-  into a hold is tested, except that a mouse's other buttons are proved never to start one, or to call
-  the jury from the picture.
+  into a hold is tested, except that a mouse's other buttons are proved never to start one, to call
+  the jury from the picture, or to take the cord as they go down.
 - For the record, they show that only `save_votes` and the mute button write to storage, and that
-  `save_votes` is only given the player's own speeches. Its one line, and the reading back, are tested.
-  So are votes that were saved when there was only one night. A browser has no lock on its storage, so
-  two tabs that won votes within a few milliseconds of each other could lose one.
+  `save_votes` is only given the player's own votes. That it's called for each, its one line, and the
+  reading back, are tested. So are votes that were saved when there was only one night. A browser has no
+  lock on its storage, so two tabs that won votes within a few milliseconds of each other could lose one.
 - The claims about saving and the mouse's buttons assume Stet's experimental model of a page.
 - Nothing is proved about panics. An index or a sum that the compiler can't prove safe is checked at
   run time.
@@ -153,6 +161,8 @@ These are only tested too, on night 1 or a few of the others.
   browser's menu opens or Command is pressed. Those tests have no real menu, and no Mac.
 - A press on a control that doesn't end in a click leaves Space and Enter working the spout.
 - A double press leaves a new charge up, and the picture takes no press when it shouldn't.
+- A mouse, a finger, Space and Enter each take the cord without speaking, and the picture and the open
+  calendar don't. With nothing left to take, the trial starts afresh.
 - A trial on the page plays out as the bare rules do, so a winning timing wins there too.
 - The calendar's sums, choosing by mouse, finger and keyboard, and that the court stands still behind it.
 - The picture agrees with the rules: the arc, the cups and their trembling, the gold post, the jar's
