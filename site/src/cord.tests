@@ -92,6 +92,19 @@ test "a mouse or a finger takes the cord as it goes down, and only the next pres
   }
 }
 
+test "the next press on the button speaks, however soon it comes" {
+  set_time_limit(120s)
+  (is_finger, gap) = (each(false, true), each(0ms, 250ms))
+  tab = show_the_stump()
+  wait(4s)
+  press_down(tab, is_finger)
+  let_go(tab, is_finger)
+  wait(gap)
+  press_down(tab, is_finger)
+  wait(1s)
+  expect water(tab) == "17.0s"
+}
+
 test "Space speaks after a press has taken the cord, whichever control had the focus" {
   set_time_limit(120s)
   tab = show_the_stump()
