@@ -78,64 +78,59 @@ makes the speech yours, but doesn't lift the rule that "Show me" never counts. S
 
 ## The rules that it keeps
 
-These are proved for all thirty nights, however the button is worked. Nothing is proved for night 1
-alone. Like any claim, they cover calls that return.
+These are proved for all thirty nights, however the button is worked. A tick is a sixtieth of a second.
 
 - **The stream's reach depends only on the water left,** and less water never reaches farther. Each
   drop is caught or missed at that reach, whenever it was poured.
-- **Every drop ends in one cup or on the floor,** and stays there. Each comes down 0.9 seconds after
-  it left. It goes to the earliest seat among the undecided shades whose raised cups are under it, and
-  is spilled only if there's none.
-- **A cupful wins a vote,** which is never taken back. A cupful is night 1's until night 10, five drops
-  more until night 20, and then ten more.
-- **Whoever is passed over is out of reach forever.** A shade is passed over just when too little water
-  is left to fill its cup, and from then on its cup never gains or loses a drop.
-- **No cup is away for over 15 seconds.** In each of the 210 trials, any 900 ticks have one at which a
-  shade's walk puts its raised cup under a given spot on its beat, out to the cup's rim. At the very ends
-  of a beat that may be a single tick.
+- **Every drop ends in one cup or on the floor,** 0.9 seconds after it left, and stays there. It's spilled
+  only if no undecided shade has a raised cup under it. If several have, the first in the jury's order gets it.
+- **A cupful wins a vote,** which is never taken back. A cupful is five drops more from night 11, and ten
+  more from night 21.
+- **Whoever is passed over is out of reach forever,** and their cup never gains or loses a drop. A shade is
+  passed over just when its cup couldn't be filled even by every drop that's left and flies far enough.
+- **No cup is away for over 15 seconds.** Wherever a drop could reach an undecided shade's cup, it's raised
+  there at least that often. At the very ends of the shade's beat, that may be for just one tick.
 - **Water runs only while pleading.** Then holding spends a drop each tick until the jar is dry, and
   waiting spends none while anyone is undecided. Once nobody is, the rest runs out by itself.
 - **The verdict comes only once the whole jar is down.** The count begins as soon as the cups and the
   floor add up to the jar, and no vote changes after that.
-- **Winning takes more votes for you than against.** A trial is called lost just when half of the jury
-  or more are passed over. So it's never called lost when you've won, or won after it was called lost.
+- **An acquittal takes more votes for you than against,** counting any that Lysias won. A trial is called
+  lost just when half of the jury or more are passed over, and then it can't end in an acquittal.
 - **The cord can be taken** just while the jurors step down, or Lysias pleads with water in the jar and
   someone undecided. Until it's taken, the button doesn't work the spout.
-- **Taking the cord moves no drop and no shade,** and doesn't set back the jurors' stepping down. Each
-  tick of pleading is a tick of the same rules, with his press if he has the cord and yours if you do.
+- **Taking the cord moves no drop and no shade,** and jurors who are stepping down carry on. The rules
+  are the same whoever has the cord.
 - **Once you have the cord, Lysias pours nothing more,** and it never goes back to him in that speech.
-- **Lysias's votes are never saved.** Nothing is while he has the cord, or before a drop of yours has
-  left the jar. The number that's saved is the votes, less the cups that his drops alone filled.
+- **Only your own votes are sent to be saved.** A cup that Lysias's drops alone filled is left out, and one
+  that he began and you finished is yours. No vote is sent while he has the cord.
 - **Adding a vote to the record** never lowers your best, or changes that of another trial or another night.
-- **Every trial has a timing that wins a majority.** The build finds one for each of the 210 and plays it
-  through the real rules. The proof shows that each hearing had its trial's jury and cupful, and was won.
-
-These are proved as far as a number or a yes or no. That the page draws them is only tested.
-
-- A raised cup that isn't trembling is still up when a drop that's asked for now comes down.
-- The gold post belongs to the undecided shade with the fewest drops to spare, or the farther in a tie.
+- **Every trial has a timing that wins a majority.** It's the one that Lysias follows.
+- **A raised cup that isn't trembling** is still up when a drop that you pour now comes down.
+- **The gold post** belongs to the undecided shade with the fewest drops to spare, or the farther in a tie.
   There's enough water to fill its cup starting with the post's drop, and not starting with the next.
-- The water left is rounded up, so it reads 0.0 only when the jar is dry.
-- A trial is marked as won just when your best vote is a majority, and starred when it's unanimous.
-- A night is marked just when all its trials are won, and starred just when they're all unanimous.
-- The trial to open the page at is the first that isn't won, going round from the highest night with a
-  vote, or else night 1's first. A chosen night's is its own first that isn't won, or else its first.
-- The trial after a night's last is the next night's first, and night 1 follows night 30.
+- **The water left is rounded up,** so it reads 0.0 only when the jar is dry.
+- **A trial is marked as won** just when your best saved vote is a majority, and starred when it's unanimous.
+  A night is marked just when all its trials are won, and starred just when they're all unanimous.
+- **The page opens at the first trial that isn't won,** going round from the highest night with a vote, or
+  else at night 1's first. Choosing a night puts up its first that isn't won, or else its first.
+- **The next night's first trial follows a night's last,** and night 1 follows night 30.
 
 This is where the proofs stop.
 
-- They take each shade's walk, and the times when its cup is up, as they're defined. Those are tested,
-  and so is that an earlier seat is a farther shade.
-- They're in ticks, and start from whether the button is held. Turning frames into ticks and presses
-  into a hold is tested, except that a mouse's other buttons are proved never to start one, to call
-  the jury from the picture, or to take the cord as they go down.
-- For the record, they show that only `save_votes` and the mute button write to storage, and that
-  `save_votes` is only given the player's own votes. That it's called for each, its one line, and the
-  reading back, are tested. So are votes that were saved when there was only one night. A browser has no
-  lock on its storage, so two tabs that won votes within a few milliseconds of each other could lose one.
-- The claims about saving and the mouse's buttons assume Stet's experimental model of a page.
-- Nothing is proved about panics. An index or a sum that the compiler can't prove safe is checked at
-  run time.
+- **They cover the rules, and not the screen.** That the page follows the rules, and draws what they say,
+  is only tested.
+- **Timing and presses are only tested:** turning frames into ticks, and a press into speech or into taking
+  the cord. The exception is the picture, where it's proved that only a mouse's main button speaks or calls
+  the jury.
+- **That your votes are really kept is only tested:** that each one is sent to be saved, written under its
+  own trial and read back, as are those from when there was only one night. It's proved that nothing else
+  but the mute button writes to storage. Two tabs that win votes within a few milliseconds of each other
+  can lose one.
+- **How each shade walks and raises its cup is only tested,** apart from the rules above. So is that a
+  jury's order runs from the farthest shade to the nearest.
+- **It isn't proved that the game can't stop with an error.** An index or a sum that the compiler can't
+  prove safe is checked as the game runs.
+- The proofs about saving and the mouse rely on Stet's model of a page, which is experimental.
 
 These are only tested, but on every one of the 210 trials, by the real rules.
 
