@@ -1,6 +1,8 @@
 // Presses that are aimed at a spot in the window, whatever comes to be there.
+import random
 import test_tabs { BrowserTab, css, wait }
-import ./playing { open_touch_screen, whereabouts }
+import ./playing { call_jury, open_touch_screen, whereabouts, win }
+import ./trials { Trial }
 
 with test_tabs
 
@@ -8,12 +10,13 @@ type Spot = (F64, F64)
 type Hand = mouse | finger
 
 fn Hand.go_down(self, tab: BrowserTab, spot: Spot) {
-  page = tab.bounding_box(css("html"))
-  (x, y) = (spot.0 - page.x, spot.1 - page.y)
+  front = if tab.count(css("dialog")) == 1 { css("dialog") } else { css("html") }
+  box = tab.bounding_box(front)
+  (x, y) = (spot.0 - box.x, spot.1 - box.y)
   match self {
-    :finger => tab.finger_down(css("html"), x, y)
+    :finger => tab.finger_down(front, x, y)
     :mouse => {
-      tab.point_at(css("html"), x, y)
+      tab.point_at(front, x, y)
       tab.pointer_down()
     }
   }
@@ -30,6 +33,11 @@ fn Hand.press(self, tab: BrowserTab, spot: Spot, time: Duration = 0s) {
   @go_down(tab, spot)
   wait(time)
   @let_go(tab)
+}
+
+fn middle(tab: BrowserTab, selector: Str) -> Spot {
+  box = tab.bounding_box(css(selector))
+  (box.x + box.width / 2.0, box.y + box.height / 2.0)
 }
 
 // All that a press could change: the trial, the boards, the water, the button and the sound.
@@ -52,4 +60,87 @@ test "on a scrolled phone, a tap on the picture calls the jury and does nothing 
       tab.click("I, The Sacred Figs, not yet won")
     }
   }
+}
+
+test "however the page is scrolled, any spot of the picture calls the jury and does nothing else" {
+  set_time_limit(240s)
+  (width, height) = each((320, 568), (375, 553), (412, 780))
+  tab = open_touch_screen(width, height)
+  var chance = random.new(width)
+  for _ in 0..12 {
+    tab.scroll_by(css("canvas"), 0.0, 300.0 * chance.float())
+    wait(1s)
+    picture = tab.bounding_box(css("canvas"))
+    top = max(picture.y, 0.0)
+    x = picture.x + picture.width * chance.float()
+    y = top + (picture.y + picture.height - top) * chance.float()
+    hand = if chance.below(4) == 0 { Hand.mouse } else { Hand.finger }
+    hand.press(tab, (x, y), time: 100ms * chance.below(10))
+    expect scene(tab) == "Night 1, I, 20.0s, Hold to speak"
+    wait(1s)
+    tab.click("I, The Sacred Figs, not yet won")
+  }
+}
+
+// The ways in which something else can come to be under a press that stays where it is.
+type Upheaval = calendar_opens | calendar_closes | phone_turns
+
+test "a press works nothing that has come under it since it went down" {
+  set_time_limit(240s)
+  (hand, upheaval) = (each(Hand.finger, Hand.mouse), each(Upheaval.all))
+  tab = open_touch_screen(375, 553)
+  targets: List<Text> = match upheaval {
+    :calendar_opens => ["canvas", "#button", ".trial:last-child", ".docket .icon", "h1"]
+    :calendar_closes => [".close", "#night-3", "#night-4", "#night-28", ".calendar h2"]
+    :phone_turns => ["canvas", ".trial:last-child", ".tonight", ".docket .icon", "h1"]
+  }
+
+  for target in targets {
+    if upheaval == :calendar_closes { tab.press_in("Night 1", "enter") }
+    wait(1s)
+    hand.go_down(tab, middle(tab, target))
+    match upheaval {
+      :calendar_opens => tab.press_in("Night 1", "enter")
+      :calendar_closes => tab.press("escape")
+      :phone_turns => tab.resize(667, 375)
+    }
+
+    wait(200ms)
+    before = scene(tab)
+    hand.let_go(tab)
+    expect scene(tab) == before
+    tab.resize(375, 553)
+    tab.press("escape")
+    tab.press_in("I, The Sacred Figs, not yet won", "enter")
+  }
+}
+
+test "a press on the red button takes no step but the one that it showed as the press went down" {
+  set_time_limit(240s)
+  hand = each(Hand.finger, Hand.mouse)
+  tab = open_touch_screen(390, 664)
+  win(tab, Trial(1, :figs))
+  hand.go_down(tab, middle(tab, "#button"))
+  tab.press("space")
+  wait(1s)
+  hand.let_go(tab)
+  expect scene(tab) == "Night 1, II, The Plucked Man, 20.0s, Call the jury"
+
+  // This is a short press, just as the verdict comes.
+  call_jury(tab)
+  tab.key_down("space")
+  wait(22.5s)
+  expect scene(tab) == "Night 1, II, 0.0s, Hold to speak"
+  hand.press(tab, middle(tab, "#button"), time: 500ms)
+  expect scene(tab) == "Night 1, II, Guilty, 0.0s, Plead again"
+}
+
+test "a mouse and a finger that are down together each work what they went down on" {
+  tab = open_touch_screen(1280, 720)
+  Hand.mouse.go_down(tab, middle(tab, ".trial:last-child"))
+  Hand.finger.go_down(tab, middle(tab, ".docket .icon"))
+  Hand.mouse.let_go(tab)
+  expect scene(tab) == "Night 1, VII, Being Alive, 20.0s, Call the jury"
+  Hand.finger.let_go(tab)
+  expect scene(tab) == "Night 1, VII, Being Alive, 20.0s, Call the jury, muted"
 }
