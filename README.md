@@ -36,6 +36,8 @@ It's written in Stet, whose pages are experimental. It has been tried only in Ch
 - **A double press leaves a new charge up.** For three quarters of a second after "Next charge", "Another
   night" or choosing a night, no click, tap or key calls the jury. Of a mouse's buttons, only the main one
   ever does.
+- **A press works only what was under it when it went down,** however long it lasts and whatever moves
+  meanwhile. If something else is there when it ends, such as the red button's next step, that isn't worked.
 
 ## Taking the cord
 
@@ -156,6 +158,8 @@ These are only tested too, on night 1 or a few of the others.
   browser's menu opens or Command is pressed. Those tests have no real menu, and no Mac.
 - A press on a control that doesn't end in a click leaves Space and Enter working the spout.
 - A double press leaves a new charge up, and the picture takes no press when it shouldn't.
+- A press works nothing that comes under it, when the page springs back from being scrolled, the phone is
+  turned, the calendar opens or closes, or the red button changes.
 - A mouse, a finger, Space and Enter each take the cord without speaking, and the picture and the open
   calendar don't. With nothing left to take, the trial starts afresh.
 - A trial on the page plays out as the bare rules do, so a winning timing wins there too.
@@ -183,6 +187,7 @@ It's all in site/src. The scripts in test/ cover what Stet's page tests have no 
 | speechwriter | The winning timings |
 | waiting | The proof that no wait is long |
 | sitting, record, court | A trial's phases, what's saved, and the page's state |
+| presses | Which clicks and taps are dropped, before any control hears of them |
 | app, stage, button, boards, calendar, docket, tally, transcript, lettering | The views |
 | paint/ | The canvas, down to its brush and its alphabet. Start at scene.stet |
 | notes, sound | The drips and the lyre |

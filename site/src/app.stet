@@ -4,6 +4,7 @@ import ./calendar { Calendar }
 import ./court
 import ./docket { Docket }
 import ./lettering { Lettering }
+import ./presses
 import ./sound
 import ./stage { PostBanner, Stage }
 import ./tally { Tally }
@@ -24,7 +25,10 @@ view Page() {
     on.keydown={button.on_key_down(event)}
     on.keyup={button.on_key_up(event)}
     on.pointerup={sound.wake()}
-    on.mount={button.listen_for_release()}
+    on.mount={
+      presses.listen()
+      button.listen_for_release()
+    }
   >
     <header><h1><Lettering text="Water for the Jury"/></h1><Docket/></header>
     <div class="stage">

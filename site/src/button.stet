@@ -51,10 +51,10 @@ pub fn listen_for_release() {
   })
 }
 
-// These are two elements, so that letting go of a long speech can't click the one that follows it.
+// Each step has an element of its own, so that a press can't click the one that follows it.
 pub view TheButton() {
   if court.step is some(step) {
-    <button id="button" on.pointerdown={on_step_down(event)} on.click={court.proceed()}>
+    <button key={step} id="button" on.pointerdown={on_step_down(event)} on.click={court.proceed()}>
       {step.label}
     </button>
   } else {
