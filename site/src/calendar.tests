@@ -1,7 +1,7 @@
 import test_tabs { BrowserTab, TestColor, css, open_tab, role, wait }
 import ./playing {
-  call_jury, choose_night, figures, open_calendar, open_court, plead, reload_with, water,
-  whereabouts,
+  begin_speech, call_jury, choose_night, figures, open_calendar, open_court, plead, reload_with,
+  water, whereabouts,
 }
 import ./trials { Trial }
 
@@ -210,5 +210,43 @@ test "a key or a click that closes the calendar doesn't call the jury" {
   tab.point_at(role(:dialog), -100.0, 20.0)
   tab.pointer_down()
   tab.pointer_up()
+  expect tab.texts(css("h2, #button")) == ["The Sacred Figs", "Call the jury"]
+}
+
+test "choosing the night that I'm in only closes the calendar, and another night is put up" {
+  set_time_limit(120s)
+  way = each("space", "enter", "click")
+  tab = open_court()
+  begin_speech(tab)
+  picture = glimpse(tab)
+  open_calendar(tab)
+  if way == "click" { tab.click(css("#night-1")) } else { tab.press(way) }
+  expect tab.texts(css("h2, .water, #button")) == ["18.0s", "Hold to speak"]
+  expect glimpse(tab) == picture
+
+  wait(1s)
+  expect water(tab) == "18.0s"
+  tab.key_down("space")
+  wait(1s)
+  expect water(tab) == "17.0s"
+
+  choose_night(tab, 2)
+  expect whereabouts(tab) == "Night 2, I" and tab.is_visible("Call the jury")
+}
+
+test "Lysias pleads on when his night is chosen, but at his verdict that puts up a charge" {
+  set_time_limit(120s)
+  tab = open_court()
+  tab.set_frame_rate(4)
+  tab.click("Show me")
+  wait(4s)
+  before = figures(tab)
+  open_calendar(tab)
+  tab.press("space")
+  expect figures(tab) == before and tab.has_text(css(".caption"), "You can take the cord")
+  wait(40s)
+  expect tab.is_visible("5 for Lysias, 0 against")
+
+  choose_night(tab, 1)
   expect tab.texts(css("h2, #button")) == ["The Sacred Figs", "Call the jury"]
 }

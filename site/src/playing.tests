@@ -42,6 +42,14 @@ pub fn call_jury(tab: BrowserTab) {
   wait(2s)
 }
 
+// This leaves 18.0s of water, with the last drops still in the air.
+pub fn begin_speech(tab: BrowserTab) {
+  call_jury(tab)
+  tab.key_down("space")
+  wait(2s)
+  tab.key_up("space")
+}
+
 pub fn water(tab: BrowserTab) -> Text { tab.texts(css(".water"))[0] }
 
 // The votes, the votes needed, the jurors in reach and the water.
