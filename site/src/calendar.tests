@@ -250,3 +250,52 @@ test "Lysias pleads on when his night is chosen, but at his verdict that puts up
   choose_night(tab, 1)
   expect tab.texts(css("h2, #button")) == ["The Sacred Figs", "Call the jury"]
 }
+
+type WayBack = escape | close | outside | space | enter | click_night | tap_night
+
+fn WayBack.go(self, tab: BrowserTab) {
+  match self {
+    :escape | :space | :enter => tab.press(@name)
+    :close => tab.click("Close")
+    :outside => {
+      tab.point_at(role(:dialog), -100.0, 200.0)
+      tab.pointer_down()
+      tab.pointer_up()
+    }
+    :click_night => tab.click(css(".night[aria-current=true]"))
+    :tap_night => tab.tap(css(".night[aria-current=true]"))
+  }
+}
+
+// A summons and a count last two seconds, so there's a visit in each.
+test "from the summons to the verdict, a visit to the calendar changes nothing, whoever pleads" {
+  set_time_limit(300s)
+  (turn, start, is_cord_taken) =
+    each((3, "Call the jury", false), (4, "Show me", false), (5, "Show me", true))
+  tab = open_court()
+  tab.set_frame_rate(4)
+  reload_with(tab, `"figs 12":1`)
+  tab.click("II, The Plucked Man, not yet won")
+  tab.click(start)
+  if is_cord_taken {
+    wait(4s)
+    tab.press("space")
+  }
+
+  var visits = 0
+  while not tab.is_visible(css(".board")) {
+    before = tab.screen()
+    open_calendar(tab)
+    wait(1s)
+    WayBack.all[(turn + visits) % WayBack.all.size].go(tab)
+    expect tab.screen() == before
+    visits += 1
+
+    is_speaking = tab.is_visible("Hold to speak")
+    if is_speaking { tab.key_down("space") }
+    wait(2s)
+    if is_speaking { tab.key_up("space") }
+  }
+
+  expect visits > WayBack.all.size and whereabouts(tab) == "Night 12, II"
+}

@@ -101,6 +101,13 @@ pub fn close_calendar() {
 }
 
 pub fn choose(night: Night) {
+  // Coming back to the same night never costs a speech. Any other choice puts up a charge.
+  claim if night == old @sitting.trial.night and old @sitting.phase is not :charge | :verdict {
+    open never called and proceed never called and hold never called
+  } else {
+    open called
+  }
+
   move_on(@record.first_to_hear(night))
   close_calendar()
 }
