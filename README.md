@@ -71,6 +71,8 @@ makes the speech yours, but doesn't lift the rule that "Show me" never counts. S
 - **The calendar** opens from the night's number. It gives each night's trials won and its best votes out
   of 43, with a tick if all seven are won and a star for all 43. Choosing a night puts up its first
   charge that isn't won, or else its first. Tab, Left and Right move between nights, and Escape closes it.
+- **Choosing the night that you're in only closes the calendar,** from the calling of the jury until the
+  verdict, whoever has the cord. That press doesn't speak or take the cord.
 - **The court stands still while the calendar is open.** Opening it lets go of the button, no press speaks
   or calls a jury, and closing it carries on from there.
 - **A vote counts only for the night and trial that it was won in,** and no saved vote is ever lost. Those
@@ -114,7 +116,9 @@ These are proved for all thirty nights, however the button is worked. A tick is 
 - **A trial is marked as won** just when your best saved vote is a majority, and starred when it's unanimous.
   A night is marked just when all its trials are won, and starred just when they're all unanimous.
 - **The page opens at the first trial that isn't won,** going round from the highest night with a vote, or
-  else at night 1's first. Choosing a night puts up its first that isn't won, or else its first.
+  else at night 1's first. A night's charge to put up is its first that isn't won, or else its first.
+- **Choosing the night that you're in puts up no charge** from the calling of the jury until the verdict,
+  and doesn't speak or take the cord. Any other choice of a night opens a trial.
 - **The next night's first trial follows a night's last,** and night 1 follows night 30.
 
 This is where the proofs stop.
@@ -164,6 +168,7 @@ These are only tested too, on night 1 or a few of the others.
   calendar don't. With nothing left to take, the trial starts afresh.
 - A trial on the page plays out as the bare rules do, so a winning timing wins there too.
 - The calendar's sums, choosing by mouse, finger and keyboard, and that the court stands still behind it.
+  A visit to it changes nothing in a speech, whichever way you come back to your night.
 - The picture agrees with the rules: the arc, the cups and their trembling, the gold post, the jar's
   level, the puddles, the signs and the moon. It all comes back after the browser resets its graphics.
 - The button, the figures, the captions, the charge's cupful, the verdicts, a phone's banner, and saving

@@ -108,7 +108,8 @@ pub fn choose(night: Night) {
     open called
   }
 
-  move_on(@record.first_to_hear(night))
+  is_mid_speech = @phase is :summons | :pleading | :count
+  if night != @trial.night or not is_mid_speech { move_on(@record.first_to_hear(night)) }
   close_calendar()
 }
 
