@@ -1,7 +1,7 @@
 // Presses that are aimed at a spot in the window, whatever comes to be there.
 import random
 import test_tabs { BrowserTab, css, wait }
-import ./playing { call_jury, open_touch_screen, whereabouts, win }
+import ./playing { begin_speech, call_jury, open_court, open_touch_screen, whereabouts, win }
 import ./trials { Trial }
 
 with test_tabs
@@ -143,4 +143,74 @@ test "a mouse and a finger that are down together each work what they went down 
   expect scene(tab) == "Night 1, VII, Being Alive, 20.0s, Call the jury"
   Hand.finger.let_go(tab)
   expect scene(tab) == "Night 1, VII, Being Alive, 20.0s, Call the jury, muted"
+}
+
+// Presses a control once the last press is well over, and returns where that was.
+fn Hand.press_later(self, tab: BrowserTab, selector: Str) -> Spot {
+  wait(1s)
+  spot = middle(tab, selector)
+  @press(tab, spot)
+  spot
+}
+
+test "on a small phone, a second tap on Close does nothing, unless it's late or elsewhere" {
+  set_time_limit(120s)
+  (gap, is_on_button, outcome) = each(
+    (600ms, false, "Night 1, I, 18.0s, Hold to speak"),
+    (1s, false, "Night 1, VII, Being Alive, 20.0s, Call the jury"),
+    (300ms, true, "Night 1, I, 17.8s, Hold to speak"),
+  )
+  tab = open_touch_screen(375, 553)
+  begin_speech(tab)
+  _ = Hand.finger.press_later(tab, ".tonight")
+  close = Hand.finger.press_later(tab, ".close")
+  wait(gap)
+  Hand.finger.press(tab, if is_on_button { middle(tab, "#button") } else { close }, time: 200ms)
+  expect scene(tab) == outcome
+}
+
+test "a double click on Close doesn't call the jury or speak, however long it's held" {
+  set_time_limit(120s)
+  tab = open_court()
+  tab.resize(1280, 720)
+  for is_pleading in [false, true] {
+    if is_pleading { begin_speech(tab) }
+    before = scene(tab)
+    for time in [100ms, 2s] {
+      _ = Hand.mouse.press_later(tab, ".tonight")
+      close = Hand.mouse.press_later(tab, ".close")
+      wait(100ms)
+      Hand.mouse.press(tab, close, time: time)
+      expect scene(tab) == before
+    }
+
+    wait(1s)
+  }
+
+  expect scene(tab) == "Night 1, I, 18.0s, Hold to speak"
+}
+
+test "a slow double tap on the night's number leaves the calendar open, and the speech as it was" {
+  set_time_limit(120s)
+  tab = open_touch_screen(390, 664)
+  begin_speech(tab)
+  spot = Hand.finger.press_later(tab, ".tonight")
+  wait(600ms)
+  Hand.finger.press(tab, spot)
+  expect scene(tab) == "Night 1, I, 18.0s, Hold to speak, Thirty Nights"
+  _ = Hand.finger.press_later(tab, ".close")
+  expect scene(tab) == "Night 1, I, 18.0s, Hold to speak"
+}
+
+test "a slow double tap on a night leaves its first charge up" {
+  set_time_limit(120s)
+  (width, height) = each((375, 553), (320, 568))
+  tab = open_touch_screen(width, height)
+  for night in 2..=4 {
+    _ = Hand.finger.press_later(tab, ".tonight")
+    spot = Hand.finger.press_later(tab, "#night-{night}")
+    wait(600ms)
+    Hand.finger.press(tab, spot)
+    expect scene(tab) == "Night {night}, I, The Sacred Figs, 20.0s, Call the jury"
+  }
 }
