@@ -214,3 +214,99 @@ test "a slow double tap on a night leaves its first charge up" {
     expect scene(tab) == "Night {night}, I, The Sacred Figs, 20.0s, Call the jury"
   }
 }
+
+fn away_from(spot: Spot, pixels: F64, angle: F64) -> Spot {
+  (spot.0 + pixels * angle.cos(), spot.1 + pixels * angle.sin())
+}
+
+// Anywhere else, the focus would give the next Space to some other control.
+const focus_at_rest = "main:focus, .night[aria-current=true]:focus"
+
+test "whatever press opens or closes the calendar, a second one soon and near does nothing" {
+  set_time_limit(300s)
+  (width, height) = each((320, 568), (568, 320), (1280, 720))
+  tab = open_touch_screen(width, height)
+  var chance = random.new(width)
+  for round in 0..8 {
+    hand = Hand.all[round % 2]
+    if chance.below(2) == 0 { tab.press_in("Start over", "enter") }
+    way_out = [".close", ".night[aria-current=true]", "#night-{2 + chance.below(29)}"][round % 3]
+    for control in [".tonight", way_out] {
+      first = hand.press_later(tab, control)
+      (x, y) = away_from(first, 39.0 * chance.float(), 6.3 * chance.float())
+      before = scene(tab)
+      wait(1ms * (500 + chance.below(250)))
+      second = (x.clamp(1.0, F64(width - 1)), y.clamp(1.0, F64(height - 1)))
+      hand.press(tab, second, time: 200ms * chance.below(7))
+      expect scene(tab) == before and tab.count(css(focus_at_rest)) == 1
+    }
+  }
+}
+
+// In this window the picture is behind the calendar, and shows on each side of it.
+test "the picture speaks again just 40 pixels from the press that closed the calendar, or 0.75s on" {
+  set_time_limit(240s)
+  hand = each(Hand.all)
+  tab = open_touch_screen(1280, 720)
+  call_jury(tab)
+  outside = (150.0, 300.0)
+  for (gap, right, down, speaks) in [
+    (0ms, 0.0, 0.0, false),
+    (740ms, -40.0, 0.0, false),
+    (740ms, 28.0, 28.0, false),
+    (750ms, 0.0, 0.0, true),
+    (0ms, 0.0, 41.0, true),
+    (600ms, -29.0, -29.0, true),
+  ] {
+    _ = hand.press_later(tab, ".tonight")
+    hand.press(tab, outside)
+    wait(gap)
+    hand.go_down(tab, (outside.0 + right, outside.1 + down))
+    expect tab.attribute("Hold to speak", "aria-pressed") == "{speaks}"
+    hand.let_go(tab)
+  }
+}
+
+test "each press that opens or closes the calendar has its own wait, which nothing lengthens" {
+  set_time_limit(120s)
+  tab = open_touch_screen(1280, 720)
+  number = Hand.mouse.press_later(tab, ".tonight")
+  wait(300ms)
+  Hand.finger.press(tab, middle(tab, ".close"))
+  for (gap, is_open) in [(400ms, false), (100ms, true)] {
+    wait(gap)
+    Hand.mouse.press(tab, number)
+    expect tab.count(css("dialog")) == if is_open { 1 } else { 0 }
+  }
+}
+
+test "a key neither starts the wait nor has to keep it" {
+  set_time_limit(120s)
+  tab = open_touch_screen(1280, 720)
+  call_jury(tab)
+  _ = Hand.mouse.press_later(tab, ".tonight")
+  _ = Hand.mouse.press_later(tab, ".close")
+  tab.key_down("space")
+  wait(1s)
+  tab.key_up("space")
+  expect scene(tab) == "Night 1, I, 19.0s, Hold to speak"
+
+  // This click on the calendar's heading isn't what closes it.
+  for key in ["escape", "enter"] {
+    tab.press_in("Night 1", "enter")
+    heading = Hand.mouse.press_later(tab, ".calendar h2")
+    tab.press_in("Close", key)
+    Hand.mouse.go_down(tab, heading)
+    expect tab.attribute("Hold to speak", "aria-pressed") == "true"
+    Hand.mouse.let_go(tab)
+  }
+}
+
+test "Start over and Show me work at once on a night that has just been chosen" {
+  (control, button) = each(("Start over", "Hold to speak"), ("Show me", "Plead it yourself"))
+  tab = open_touch_screen(375, 553)
+  _ = Hand.finger.press_later(tab, ".tonight")
+  _ = Hand.finger.press_later(tab, "#night-23")
+  tab.tap(control)
+  expect scene(tab) == "Night 23, I, 20.0s, {button}"
+}
