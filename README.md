@@ -34,8 +34,9 @@ It's written in Stet, whose pages are experimental. It has been tried only in Ch
 - **The picture takes no press** after a verdict or while Lysias has the cord, and nor does a board that
   covers it.
 - **A double press leaves a new charge up.** For three quarters of a second after "Next charge", "Another
-  night" or choosing a night, no click, tap or key calls the jury. Of a mouse's buttons, only the main one
-  ever does.
+  night" or a choice of night puts it up, no click, tap or key works "Call the jury" or the picture.
+  "Start over" and "Show me", pressed elsewhere, still work at once. Of a mouse's buttons, only the main
+  one ever calls the jury.
 - **A press works only what was under it when it went down,** however long it lasts and whatever moves
   meanwhile. If something else is there when it ends, such as the red button's next step, that isn't worked.
 
@@ -75,6 +76,10 @@ makes the speech yours, but doesn't lift the rule that "Show me" never counts. S
   verdict, whoever has the cord. That press doesn't speak or take the cord.
 - **The court stands still while the calendar is open.** Opening it lets go of the button, no press speaks
   or calls a jury, and closing it carries on from there.
+- **A double press doesn't go through the calendar.** For three quarters of a second after a click or tap
+  opens or closes it, another that goes down within 40 pixels does nothing, however long it's held.
+  Choosing a night counts as closing, and so does a press outside it. This doesn't hold up a key or a
+  press elsewhere, so you can speak at once after Close.
 - **A vote counts only for the night and trial that it was won in,** and no saved vote is ever lost. Those
   that were saved when there was only one night belong to night 1.
 - **The page opens at the first trial that isn't won,** counting from the start of the highest night that
@@ -162,6 +167,7 @@ These are only tested too, on night 1 or a few of the others.
   browser's menu opens or Command is pressed. Those tests have no real menu, and no Mac.
 - A press on a control that doesn't end in a click leaves Space and Enter working the spout.
 - A double press leaves a new charge up, and the picture takes no press when it shouldn't.
+- A second press does nothing just when it's soon after, and near, one that opened or closed the calendar.
 - A press works nothing that comes under it, when the page springs back from being scrolled, the phone is
   turned, the calendar opens or closes, or the red button changes.
 - A mouse, a finger, Space and Enter each take the cord without speaking, and the picture and the open

@@ -67,7 +67,11 @@ test "Lysias's votes don't count on a later night, whose jury is the same on any
 
   other = open_tab("/", browser: "other")
   other.set_frame_rate(4)
-  for night in [5, 30, 23] { choose_night(other, night) }
+  for night in [5, 30, 23] {
+    choose_night(other, night)
+    wait(1s)
+  }
+
   other.click("VII, Being Alive, not yet won")
   wait(1s)
   other.click("Start over")
@@ -134,6 +138,7 @@ test "the second half of a double click does nothing to whatever the calendar co
   tab = open_court()
   tab.resize(width, height)
   for night in [2, 3, 4, 5, 8, 13, 28, 30] {
+    wait(1s)
     before = whereabouts(tab)
     tab.double_click(css(".tonight"))
     expect tab.is_visible(role(:dialog)) and whereabouts(tab) == before
@@ -206,6 +211,7 @@ test "a key or a click that closes the calendar doesn't call the jury" {
   tab = open_court()
   open_calendar(tab)
   tab.press_in("Close", each("space", "enter"))
+  wait(1s)
   open_calendar(tab)
   tab.point_at(role(:dialog), -100.0, 20.0)
   tab.pointer_down()

@@ -2,6 +2,7 @@
 import storage
 import ./jar { ticks_per_second }
 import ./notes { notes_for }
+import ./presses { longest_double_press }
 import ./record { Record }
 import ./sitting { Sitting, Speaker }
 import ./sound
@@ -11,8 +12,6 @@ const tick_ms = 1000.0 / F64(ticks_per_second)
 
 // A longer gap between frames means that the page was hidden or stuck, and the court waits for it.
 const longest_frame_ms = 260.0
-
-const longest_double_press = 750ms
 
 // One of the things that can hold the button. The spout is open until the last of them lets go.
 pub type Grip = key(Text) | pointer(Int)
@@ -91,12 +90,14 @@ pub fn start_over(speaker: Speaker) {
 
 pub fn open_calendar() {
   @is_calendar_open = true
+  presses.ignore_repeats()
   release_all()
 }
 
 // The browser would hand the focus back to the night's button, and Space and Enter with it.
 pub fn close_calendar() {
   @is_calendar_open = false
+  presses.ignore_repeats()
   Window.focus("court")
 }
 
