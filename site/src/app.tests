@@ -1,5 +1,5 @@
-import test_tabs { BoundingBox, BrowserTab, css, role, wait }
-import ./playing { call_jury, open_court, reload_with }
+import test_tabs { BoundingBox, BrowserTab, becomes_true, css, role, wait }
+import ./playing { call_jury, figures, open_court, open_touch_screen, reload_with, water }
 
 with test_tabs
 
@@ -115,6 +115,30 @@ fn fit(boxes: [BoundingBox], width: F64, height: F64) -> Bool {
     is_inside = 0.0 <= box.x <= width - box.width and 0.0 <= box.y <= height - box.height
     is_inside and boxes.count(other => other.overlaps(box)) == 1
   })
+}
+
+const votes_notice = "Your votes can't be saved on this device."
+
+test "with storage full the red button still speaks, and the verdict says that votes aren't kept" {
+  set_time_limit(120s)
+  is_full = each(true, false)
+  tab = open_touch_screen(390, 664)
+  tab.set_storage_full(is_full)
+  call_jury(tab)
+  button = tab.bounding_box(css("#button"))
+  tab.finger_down(css("#button"), button.width / 2.0, button.height / 2.0)
+  expect becomes_true(10s, () => figures(tab)[0] == "1")
+  tab.finger_up()
+  expect water(tab) == "17.6s"
+
+  tab.finger_down(css("#button"), button.width / 2.0, button.height / 2.0)
+  wait(1s)
+  expect water(tab) == "16.6s"
+  wait(20s)
+  tab.finger_up()
+  expect tab.is_visible("Guilty") and tab.is_visible(votes_notice) == is_full
+  tab.tap("Plead again")
+  expect tab.is_visible("Hold to speak")
 }
 
 test "no jumble of presses breaks the page" {
