@@ -1,3 +1,4 @@
+import storage
 import ./boards { ChargeBoard, VerdictBoard }
 import ./button { TheButton }
 import ./calendar { Calendar }
@@ -16,6 +17,9 @@ claim before court.save_votes(heard, votes) {
 }
 
 claim never uses Storage.set except [court.save_votes, sound.toggle]
+
+// Stet's own notice of a failed save would lie over the red button or the figures.
+claim before storage.slot(shows_notice: is_shown) { not is_shown }
 
 view Page() {
   <main

@@ -1,5 +1,6 @@
 import test_tabs { BoundingBox, BrowserTab, becomes_true, css, role, wait }
-import ./playing { call_jury, figures, open_court, open_touch_screen, reload_with, water }
+import ./playing { call_jury, figures, open_court, open_touch_screen, plead, reload_with, water }
+import ./trials { Trial }
 
 with test_tabs
 
@@ -118,6 +119,7 @@ fn fit(boxes: [BoundingBox], width: F64, height: F64) -> Bool {
 }
 
 const votes_notice = "Your votes can't be saved on this device."
+const sound_notice = "The sound setting won't outlast this visit."
 
 test "with storage full the red button still speaks, and the verdict says that votes aren't kept" {
   set_time_limit(120s)
@@ -139,6 +141,59 @@ test "with storage full the red button still speaks, and the verdict says that v
   expect tab.is_visible("Guilty") and tab.is_visible(votes_notice) == is_full
   tab.tap("Plead again")
   expect tab.is_visible("Hold to speak")
+}
+
+// These are Stet's own notices, and the game's.
+const notices = "[role=alert], [role=status], .unsaved"
+
+test "when nothing can be saved, the notices can be read in any window, and cover nothing" {
+  set_time_limit(300s)
+  tab = open_court()
+  tab.set_frame_rate(4)
+  tab.set_storage_full(true)
+  tab.click("Mute")
+
+  // This trial has the tallest verdict.
+  tab.click("VII, Being Alive, not yet won")
+  expect misfits(tab, parts: "#button, .docket button, {notices}") == []
+  plead(tab, Trial(1, :living), 1)
+  expect misfits(tab, parts: "canvas, #button, .tally, {notices}") == []
+
+  tab.key_down("space")
+  wait(24s)
+  expect tab.texts(css(notices)) == [votes_notice, sound_notice]
+  expect misfits(tab, parts: "#button, .docket button, {notices}") == []
+}
+
+test "a board speaks of the votes or the sound just while they aren't being kept" {
+  set_time_limit(240s)
+  tab = open_court()
+  tab.set_frame_rate(4)
+  tab.set_storage_full(true)
+  tab.click("Mute")
+  tab.set_storage_full(false)
+  expect notices_after_a_vote(tab, "I") == [sound_notice]
+  tab.click("Unmute")
+  tab.set_storage_full(true)
+
+  // This speech is no better than the one that's saved, so nothing is lost.
+  expect notices_after_a_vote(tab, "I") == []
+  expect notices_after_a_vote(tab, "III") == [votes_notice]
+  tab.set_storage_full(false)
+  expect notices_after_a_vote(tab, "III") == []
+  expect tab.stored(:local, "record") == `{"best_votes":{"figs":1,"stump":1}}`
+}
+
+// Wins one vote, and leaves for the charge.
+fn notices_after_a_vote(tab: BrowserTab, numeral: Str) -> List<Text> {
+  tab.click(css(".trial", text: numeral))
+  wait(1s)
+  call_jury(tab)
+  tab.key_down("space")
+  expect becomes_true(10s, () => figures(tab)[0] == "1")
+  tab.key_up("space")
+  tab.click(css(".trial", text: numeral))
+  tab.texts(css(notices))
 }
 
 test "no jumble of presses breaks the page" {
