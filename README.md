@@ -39,6 +39,9 @@ It's written in Stet, whose pages are experimental. It has been tried only in Ch
   one ever calls the jury.
 - **A press works only what was under it when it went down,** however long it lasts and whatever moves
   meanwhile. If something else is there when it ends, such as the red button's next step, that isn't worked.
+- **If your votes can't be saved,** a line at the top of each verdict and charge says so, until a later
+  vote's save works, which keeps them all. The sound setting has a line of its own. Neither shows during a
+  speech, or covers the red button.
 
 ## Taking the cord
 
@@ -113,6 +116,7 @@ These are proved for all thirty nights, however the button is worked. A tick is 
 - **Only your own votes are sent to be saved.** A cup that Lysias's drops alone filled is left out, and one
   that he began and you finished is yours. No vote is sent while he has the cord.
 - **Adding a vote to the record** never lowers your best, or changes that of another trial or another night.
+- **A save that fails never brings up Stet's own notice,** which would lie over the game.
 - **Every trial has a timing that wins a majority.** It's the one that Lysias follows.
 - **A raised cup that isn't trembling** is still up when a drop that you pour now comes down.
 - **The gold post** belongs to the undecided shade with the fewest drops to spare, or the farther in a tie.
@@ -141,7 +145,7 @@ This is where the proofs stop.
   jury's order runs from the farthest shade to the nearest.
 - **It isn't proved that the game can't stop with an error.** An index or a sum that the compiler can't
   prove safe is checked as the game runs.
-- The proofs about saving and the mouse rely on Stet's model of a page, which is experimental.
+- The proofs about saving, the mouse and choosing a night rely on Stet's model of a page, which is experimental.
 
 These are only tested, but on every one of the 210 trials, by the real rules.
 
@@ -182,6 +186,8 @@ These are only tested too, on night 1 or a few of the others.
 - The picture, the buttons and the caption fit in 84 windows, from 320 by 568 either way up, and the
   calendar in six. On an upright phone a charge or a verdict may have to be scrolled, and in a smaller
   window so may the picture.
+- With storage full, the game's own notices show in those 84 windows, clear of the buttons, and none covers
+  the picture or the figures in a speech. Each shows just while the votes, or the sound setting, aren't kept.
 - The title is at least 150 pixels wide, or isn't drawn, in 177 windows from 120 to 1280 wide.
 
 Which tunes are played is tested, but nobody has listened to them. The game needs sight.
@@ -208,5 +214,6 @@ It leaves these.
 
 - widgets/dialog isn't used for a charge or a verdict, since the buttons have to work while one is up.
 - extra/data_table is for rows to sort and filter, and the calendar is thirty buttons on one small screen.
+- widgets/toasts would put a failed save's notice in the corner where the red button is.
 - widgets/shortcuts hears a key go down, and this game also needs to hear it come up.
 - widgets/tabs selects on an arrow key, which would throw away a speech in progress.

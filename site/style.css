@@ -170,6 +170,7 @@ mark { padding: 0; background: none; color: var(--water) }
 .terms, .lost { display: flex; flex-wrap: wrap; justify-content: center; column-gap: 1.6em }
 .lost { padding: 0; color: var(--madder); font-size: 0.92em; font-weight: bold; list-style: none }
 .lost li { margin: 0 }
+.unsaved { background: var(--madder); color: var(--chalk); font-size: max(1em, 0.75rem); line-height: 1.2 }
 .small-print { color: var(--faded); font-size: 0.8em; letter-spacing: 0.1em; text-transform: uppercase }
 
 /* The calendar is a board too, but it's scaled with the window, and never has to be scrolled. */

@@ -3,12 +3,14 @@ import ./court
 import ./hearing { majority_of }
 import ./jar { jarful }
 import ./lettering { Lettering }
+import ./sound
 import ./transcript { Transcript }
 
 pub view ChargeBoard() {
   live jurors = court.trial.jury().size
 
   <section class="board charge">
+    <FailedSaves/>
     <p class="small-print">"Trial {court.trial.charge.numeral} · Athens, after dark"</p>
     <h2><Lettering text={court.trial.charge.title}/></h2>
     <p class="lead">{court.trial.charge.accusation()}</p>
@@ -35,6 +37,7 @@ pub view VerdictBoard() {
   live spilled = court.sitting.hearing.spilled
 
   <section class="board">
+    <FailedSaves/>
     <p class="small-print terms">
       <span>"{@ayes} for {@speaker}, {@nays} against"</span>
       if @borrowed > 0 {
@@ -56,6 +59,15 @@ pub view VerdictBoard() {
       " and {@spilled.with_commas()} on the floor"
     </p>
   </section>
+}
+
+// This waits for a board, since in a speech a small window has no room to spare.
+view FailedSaves() {
+  if court.is_record_unsaved {
+    <p class="unsaved">"Your votes can't be saved on this device."</p>
+  }
+
+  if sound.is_unsaved { <p class="unsaved">"The sound setting won't outlast this visit."</p> }
 }
 
 view LostJurors() {

@@ -26,8 +26,9 @@ pub table Step | label: Str {
   next_night   | "Another night"
 }
 
-live saved = storage.slot("record", Record())
+live saved = storage.slot("record", Record(), shows_notice: false)
 pub live record = @saved.value
+pub live is_record_unsaved = @saved.has_failed
 
 pub var sitting = Sitting(@record.opening())
 var grips = Set<Grip>()

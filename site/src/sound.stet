@@ -3,8 +3,9 @@ import browser
 import storage
 import ./notes { Note }
 
-live setting = storage.slot("sound", true)
+live setting = storage.slot("sound", true, shows_notice: false)
 pub live is_on = @setting.value
+pub live is_unsaved = @setting.has_failed
 
 var audio: AudioContext? = none
 
