@@ -45,9 +45,6 @@ It's written in Stet, whose pages are experimental. It has been tried only in Ch
 
 ## Taking the cord
 
-**A question for the owner:** should the votes that Lysias won be saved once you take his cord? The ticket
-makes the speech yours, but doesn't lift the rule that "Show me" never counts. So for now they aren't.
-
 - **"Plead it yourself" takes the cord from Lysias** as soon as a mouse, a finger, Space or Enter goes
   down. It moves no drop and no shade, and jurors who are stepping down carry on.
 - **The spout stops,** and he pours nothing more. That press doesn't speak, however long it lasts. The
