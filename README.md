@@ -78,8 +78,8 @@ It's written in Stet, whose pages are experimental. It has been tried only in Ch
   or calls a jury, and closing it carries on from there.
 - **A double press doesn't go through the calendar.** For three quarters of a second after a click or tap
   opens or closes it, another that goes down within 40 pixels does nothing, however long it's held.
-  Choosing a night counts as closing, and so does a press outside it. This doesn't hold up a key or a
-  press elsewhere, so you can speak at once after Close.
+  Choosing a night counts as closing, and so does a press outside the calendar. This doesn't hold up a key
+  or a press elsewhere, so you can speak at once after Close.
 - **A vote counts only for the night and trial that it was won in,** and no saved vote is ever lost. Those
   that were saved when there was only one night belong to night 1.
 - **The page opens at the first trial that isn't won,** counting from the start of the highest night that
@@ -122,9 +122,9 @@ These are proved for all thirty nights, however the button is worked. A tick is 
 - **A trial is marked as won** just when your best saved vote is a majority, and starred when it's unanimous.
   A night is marked just when all its trials are won, and starred just when they're all unanimous.
 - **The page opens at the first trial that isn't won,** going round from the highest night with a vote, or
-  else at night 1's first. A night's charge to put up is its first that isn't won, or else its first.
-- **Choosing the night that you're in puts up no charge** from the calling of the jury until the verdict,
-  and doesn't speak or take the cord. Any other choice of a night opens a trial.
+  else at night 1's first. A chosen night opens at its first that isn't won, or else its first.
+- **Choosing the night that you're in opens no trial** from the calling of the jury until the verdict, and
+  any other choice of a night does. That the speech then carries on unchanged is only tested.
 - **The next night's first trial follows a night's last,** and night 1 follows night 30.
 
 This is where the proofs stop.
@@ -142,7 +142,8 @@ This is where the proofs stop.
   jury's order runs from the farthest shade to the nearest.
 - **It isn't proved that the game can't stop with an error.** An index or a sum that the compiler can't
   prove safe is checked as the game runs.
-- The proofs about saving, the mouse and choosing a night rely on Stet's model of a page, which is experimental.
+- The proofs about saving, the mouse and choosing a night rely on Stet's model of a page, which is
+  experimental.
 
 These are only tested, but on every one of the 210 trials, by the real rules.
 
@@ -168,7 +169,7 @@ These are only tested too, on night 1 or a few of the others.
   browser's menu opens or Command is pressed. Those tests have no real menu, and no Mac.
 - A press on a control that doesn't end in a click leaves Space and Enter working the spout.
 - A double press leaves a new charge up, and the picture takes no press when it shouldn't.
-- A second press does nothing just when it's soon after, and near, one that opened or closed the calendar.
+- The wait after a press opens or closes the calendar, on each side of its 40 pixels and of its time.
 - A press works nothing that comes under it, when the page springs back from being scrolled, the phone is
   turned, the calendar opens or closes, or the red button changes.
 - A mouse, a finger, Space and Enter each take the cord without speaking, and the picture and the open
