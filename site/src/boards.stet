@@ -67,7 +67,9 @@ view FailedSaves() {
     <p class="unsaved">"Your votes can't be saved on this device."</p>
   }
 
-  if sound.is_unsaved { <p class="unsaved">"The sound setting won't outlast this visit."</p> }
+  if sound.is_unsaved {
+    <p class="unsaved">"The sound setting won't outlast this visit."</p>
+  }
 }
 
 view LostJurors() {
