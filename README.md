@@ -190,6 +190,15 @@ These are only tested too, on night 1 or a few of the others.
 
 Which tunes are played is tested, but nobody has listened to them. The game needs sight.
 
+## Known limits
+
+- On a phone held sideways, the boards' small print is 6 to 8 pixels high.
+- A swipe that begins on the picture calls the jury, and doesn't scroll.
+- With high-contrast colors forced, a won trial without a star looks unwon.
+- The opening tune is silent if a visit's first press is on the picture.
+- A player who always starts over before the verdict isn't told of a failed save.
+- A late unbroken hold can be lucky, and two tabs that win in the same instant can lose a vote.
+
 ## The code
 
 It's all in site/src. The scripts in test/ cover what Stet's page tests have no step for.
