@@ -1,5 +1,9 @@
 import test_tabs { BoundingBox, BrowserTab, becomes_true, css, role, wait }
-import ./playing { call_jury, figures, open_court, open_touch_screen, plead, reload_with, water }
+import ./charges { Charge }
+import ./playing {
+  call_jury, choose_trial, figures, has_saved, open_court, open_touch_screen, plead, reload_with,
+  water,
+}
 import ./trials { Trial }
 
 with test_tabs
@@ -154,7 +158,7 @@ test "when nothing can be saved, the notices can be read in any window, and cove
   tab.click("Mute")
 
   // This trial has the tallest verdict.
-  tab.click("VII, Being Alive, not yet won")
+  choose_trial(tab, :living)
   expect misfits(tab, parts: "#button, .docket button, {notices}") == []
   plead(tab, Trial(1, :living), 1)
   expect misfits(tab, parts: "canvas, #button, .tally, {notices}") == []
@@ -172,27 +176,26 @@ test "a board speaks of the votes or the sound just while they aren't being kept
   tab.set_storage_full(true)
   tab.click("Mute")
   tab.set_storage_full(false)
-  expect notices_after_a_vote(tab, "I") == [sound_notice]
+  expect notices_after_a_vote(tab, :figs) == [sound_notice]
   tab.click("Unmute")
   tab.set_storage_full(true)
 
   // This speech is no better than the one that's saved, so nothing is lost.
-  expect notices_after_a_vote(tab, "I") == []
-  expect notices_after_a_vote(tab, "III") == [votes_notice]
+  expect notices_after_a_vote(tab, :figs) == []
+  expect notices_after_a_vote(tab, :stump) == [votes_notice]
   tab.set_storage_full(false)
-  expect notices_after_a_vote(tab, "III") == []
-  expect tab.stored(:local, "record") == `{"best_votes":{"figs":1,"stump":1}}`
+  expect notices_after_a_vote(tab, :stump) == []
+  expect has_saved(tab, `"figs":1,"stump":1`)
 }
 
 // Wins one vote, and leaves for the charge.
-fn notices_after_a_vote(tab: BrowserTab, numeral: Str) -> List<Text> {
-  tab.click(css(".trial", text: numeral))
-  wait(1s)
+fn notices_after_a_vote(tab: BrowserTab, charge: Charge) -> List<Text> {
+  choose_trial(tab, charge)
   call_jury(tab)
   tab.key_down("space")
   expect becomes_true(10s, () => figures(tab)[0] == "1")
   tab.key_up("space")
-  tab.click(css(".trial", text: numeral))
+  choose_trial(tab, charge)
   tab.texts(css(notices))
 }
 

@@ -1,6 +1,9 @@
 import test_tabs { BrowserTab, css, wait }
 import ./charges { Charge }
-import ./playing { call_jury, choose_night, figures, open_court, whereabouts, win }
+import ./playing {
+  call_jury, choose_night, choose_trial, figures, open_court, outlast_double_press, speak,
+  whereabouts, win,
+}
 import ./trials { Trial }
 
 with test_tabs
@@ -30,7 +33,7 @@ test "talking without a pause loses, and a key that's still down leaves the verd
 test "the charge gives the cupful, and the verdict says what each lost juror caught" {
   set_time_limit(120s)
   tab = open_court()
-  tab.click("III, The Olive Stump, not yet won")
+  choose_trial(tab, :stump)
   expect tab.is_visible("A cupful is 210 drops")
   call_jury(tab)
   tab.key_down("space")
@@ -44,8 +47,7 @@ test "a verdict that names all nine jurors stays inside the picture" {
   set_time_limit(120s)
   tab = open_court()
   tab.set_frame_rate(4)
-  tab.click("VII, Being Alive, not yet won")
-  wait(1s)
+  choose_trial(tab, :living)
   call_jury(tab)
   wait(1s)
   tab.key_down("space")
@@ -82,7 +84,7 @@ test "the winning timing wins when it's played on the space bar, and leads to th
 test "winning the last trial ends the night, and another can begin" {
   set_time_limit(240s)
   tab = open_court()
-  tab.click("VII, Being Alive, not yet won")
+  choose_trial(tab, :living)
   win(tab, Trial(1, :living))
   expect tab.is_visible("9 for you, 0 against") and tab.has_text(css(".lead"), "repaint")
   tab.click("Another night")
@@ -117,7 +119,7 @@ test "a double click on Next charge leaves the charge up, until a click a second
   tab.double_click("Next charge")
   tab.right_click(css("canvas"))
   expect tab.texts(css("h2, #button")) == ["The Plucked Man", "Call the jury"]
-  wait(1s)
+  outlast_double_press()
   tab.click(target)
   expect tab.texts(css("h2, #button")) == ["Hold to speak"]
 }
@@ -143,7 +145,7 @@ test "no press takes a charge down within half a second of the press that put it
     (Trial(1, :stump), Press.space, "The Stone Noses"),
   )
   tab = open_court()
-  tab.click("{trial.charge.numeral}, {trial.charge.title}, not yet won")
+  choose_trial(tab, trial.charge)
   win(tab, trial)
   first.make(tab)
   for gap in [0ms, 100ms, 150ms, 250ms] {
@@ -168,9 +170,7 @@ test "the picture takes no press during Show me, or after a verdict" {
   wait(3s)
   click_the_sky(tab)
   tab.click("Plead it yourself")
-  tab.key_down("space")
-  wait(26s)
-  tab.key_up("space")
+  speak(tab, 26s)
   click_the_sky(tab)
   expect tab.texts(css("h2, #button")) == ["Guilty", "Plead again"]
 }

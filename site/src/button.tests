@@ -1,17 +1,13 @@
-import test_tabs { BrowserTab, css, wait }
-import ./playing { call_jury, figures, open_court, water }
+import test_tabs { css, wait }
+import ./playing { call_jury, figures, is_pressed, open_court, speak, water }
 
 with test_tabs
-
-fn is_pressed(tab: BrowserTab) -> Bool { tab.attribute("Hold to speak", "aria-pressed") == "true" }
 
 test "water runs only while the space bar is held" {
   tab = open_court()
   call_jury(tab)
   expect figures(tab) == ["0", "3", "5", "20.0s"]
-  tab.key_down("space")
-  wait(1s)
-  tab.key_up("space")
+  speak(tab, 1s)
   wait(1s)
   expect water(tab) == "19.0s"
 }

@@ -1,7 +1,7 @@
 import test_tabs { BrowserTab, TestColor, css, open_tab, role, wait }
 import ./playing {
-  begin_speech, call_jury, choose_night, figures, open_calendar, open_court, plead, reload_with,
-  water, whereabouts,
+  begin_speech, call_jury, choose_night, choose_trial, figures, open_calendar, open_court,
+  outlast_double_press, plead, reload_with, water, whereabouts,
 }
 import ./trials { Trial }
 
@@ -52,14 +52,14 @@ test "Lysias's votes don't count on a later night, whose jury is the same on any
   tab = open_court()
   tab.set_frame_rate(4)
   choose_night(tab, 23)
-  tab.click("VII, Being Alive, not yet won")
+  choose_trial(tab, :living)
   tab.click("Show me")
   while not tab.is_visible(css(".board")) { wait(5s) }
   expect tab.is_visible("9 for Lysias, 0 against")
   open_calendar(tab)
   expect tab.is_visible("Night 23, 0 won, 0 of 43, not yet won")
   tab.click("Close")
-  wait(1s)
+  outlast_double_press()
   tab.click("Plead it yourself")
   catches = catches_of_one_hold(tab)
   expect catches.size >= 5 and whereabouts(tab) == "Night 23, VII"
@@ -69,11 +69,10 @@ test "Lysias's votes don't count on a later night, whose jury is the same on any
   other.set_frame_rate(4)
   for night in [5, 30, 23] {
     choose_night(other, night)
-    wait(1s)
+    outlast_double_press()
   }
 
-  other.click("VII, Being Alive, not yet won")
-  wait(1s)
+  choose_trial(other, :living)
   other.click("Start over")
   expect catches_of_one_hold(other) == catches
 
@@ -106,7 +105,7 @@ test "a night can be chosen from the keyboard, and then the space bar is the one
   for step in ["tab", "right", "left", "left", "left", "left"] { tab.press(step) }
   tab.press(key)
   expect whereabouts(tab) == "Night 29, I" and tab.is_visible("Call the jury")
-  wait(1s)
+  outlast_double_press()
   tab.press("space")
   expect tab.is_visible("Hold to speak") and not tab.is_visible(role(:dialog))
 }
@@ -119,7 +118,7 @@ test "every night can be seen and tapped, on a small phone either way up" {
   ] {
     tab.resize(width, height)
     tab.tap(css(".tonight"))
-    wait(1s)
+    outlast_double_press()
     boxes = tab.bounding_boxes(css(".calendar button"))
     expect boxes.size == 31 and not tab.overflows_horizontally(css(".calendar"))
     for box in boxes {
@@ -138,7 +137,7 @@ test "the second half of a double click does nothing to whatever the calendar co
   tab = open_court()
   tab.resize(width, height)
   for night in [2, 3, 4, 5, 8, 13, 28, 30] {
-    wait(1s)
+    outlast_double_press()
     before = whereabouts(tab)
     tab.double_click(css(".tonight"))
     expect tab.is_visible(role(:dialog)) and whereabouts(tab) == before
@@ -158,7 +157,7 @@ test "the calendar stops a speech where it is, and closing it carries on with th
   set_time_limit(120s)
   (key, is_escape) = each(("space", false), ("enter", true))
   tab = open_court()
-  tab.click("III, The Olive Stump, not yet won")
+  choose_trial(tab, :stump)
   call_jury(tab)
   tab.key_down(key)
 
@@ -211,7 +210,7 @@ test "a key or a click that closes the calendar doesn't call the jury" {
   tab = open_court()
   open_calendar(tab)
   tab.press_in("Close", each("space", "enter"))
-  wait(1s)
+  outlast_double_press()
   open_calendar(tab)
   tab.point_at(role(:dialog), -100.0, 20.0)
   tab.pointer_down()
@@ -281,7 +280,7 @@ test "from the summons to the verdict, a visit to the calendar changes nothing, 
   tab = open_court()
   tab.set_frame_rate(4)
   reload_with(tab, `"figs 12":1`)
-  tab.click("II, The Plucked Man, not yet won")
+  choose_trial(tab, :rooster)
   tab.click(start)
   if is_cord_taken {
     wait(4s)
@@ -292,7 +291,7 @@ test "from the summons to the verdict, a visit to the calendar changes nothing, 
   while not tab.is_visible(css(".board")) {
     before = tab.screen()
     open_calendar(tab)
-    wait(1s)
+    outlast_double_press()
     WayBack.all[(turn + visits) % WayBack.all.size].go(tab)
     expect tab.screen() == before
     visits += 1

@@ -1,6 +1,9 @@
 // Taking the cord from Lysias, on the page.
 import test_tabs { BrowserTab, css, wait }
-import ./playing { choose_night, figures, open_calendar, open_court, water }
+import ./playing {
+  choose_night, choose_trial, figures, has_saved, open_calendar, open_court, outlast_double_press,
+  water,
+}
 
 with test_tabs
 
@@ -8,8 +11,7 @@ with test_tabs
 fn show_the_stump() -> BrowserTab {
   tab = open_court()
   tab.set_frame_rate(4)
-  tab.click("III, The Olive Stump, not yet won")
-  wait(1s)
+  choose_trial(tab, :stump)
   tab.click("Show me")
   tab
 }
@@ -42,8 +44,7 @@ test "the key that takes the cord never speaks, his drops come down, and the pic
   tab = open_court()
   tab.set_frame_rate(4)
   choose_night(tab, 23)
-  tab.click("VII, Being Alive, not yet won")
-  wait(1s)
+  choose_trial(tab, :living)
   tab.click("Show me")
   wait(3s)
   tab.key_down(key)
@@ -134,7 +135,7 @@ test "a press on the button behind the calendar doesn't take the cord" {
   wait(3s)
   button = tab.bounding_box(css("#button"))
   open_calendar(tab)
-  wait(1s)
+  outlast_double_press()
   calendar = tab.bounding_box(css(".calendar"))
   (x, y) = (button.x + button.width - 20.0 - calendar.x, button.y + 20.0 - calendar.y)
   if is_finger {
@@ -236,10 +237,9 @@ test "the verdict counts the votes that Lysias won, and the record doesn't" {
   if his > 0 { terms.push("Your record omits the {his} that Lysias won") }
   expect tab.texts(css(".terms span")) == terms
 
-  saved = tab.stored(:local, "record")
   if his == votes {
-    expect saved is none
+    expect tab.stored(:local, "record") is none
   } else {
-    expect saved == "\{\"best_votes\":\{\"stump\":{votes - his}}}"
+    expect has_saved(tab, "\"stump\":{votes - his}")
   }
 }

@@ -1,7 +1,20 @@
 import test_tabs { BrowserTab, css, role, wait }
-import ./playing { call_jury, figures, open_court, water, win }
+import ./playing {
+  call_jury, choose_trial, figures, has_saved, open_court, reload_with, speak, trial_button, water,
+  win,
+}
 
 with test_tabs
+
+test "each trial's button gives its numeral, its title and how it stands" {
+  tab = open_court()
+  for label in [
+    "I, The Sacred Figs", "II, The Plucked Man", "III, The Olive Stump", "IV, The Stone Noses",
+    "V, The Tragic Snore", "VI, The Moon Insulted", "VII, Being Alive",
+  ] {
+    expect tab.is_visible("{label}, not yet won")
+  }
+}
 
 test "a win is kept, and the next visit opens at the next trial" {
   set_time_limit(120s)
@@ -9,15 +22,15 @@ test "a win is kept, and the next visit opens at the next trial" {
   win(tab, Trial(1, :figs))
   tab.reload()
   expect tab.texts(css("h2")) == ["The Plucked Man"]
-  expect tab.is_visible("I, The Sacred Figs, remembered by all")
-  expect tab.is_visible("II, The Plucked Man, not yet won")
+  expect tab.is_visible(trial_button(:figs, standing: "remembered by all"))
+  expect tab.is_visible(trial_button(:rooster))
   expect tab.texts(css(".trial.unanimous")) == ["I"]
 }
 
 test "each vote is saved as it's won, and two tabs that plead at once both keep theirs" {
   set_time_limit(120s)
   (first, second) = (open_court(), open_court())
-  second.click("III, The Olive Stump, not yet won")
+  choose_trial(second, :stump)
   for tab in [first, second] {
     tab.set_frame_rate(4)
     tab.click("Call the jury")
@@ -26,14 +39,12 @@ test "each vote is saved as it's won, and two tabs that plead at once both keep 
 
   wait(20s)
   expect figures(first)[0] == "2" and figures(second)[0] == "1"
-  expect first.stored(:local, "record") == `{"best_votes":{"figs":2,"stump":1}}`
+  expect has_saved(first, `"figs":2,"stump":1`)
 }
 
 test "when every trial of a night has been won, the next night begins" {
   tab = open_court()
-  votes = `{"figs":3,"rooster":3,"stump":3,"noses":4,"snoring":4,"moon":4,"living":5}`
-  tab.store(:local, "record", "\{\"best_votes\":{votes}}")
-  tab.reload()
+  reload_with(tab, `"figs":3,"rooster":3,"stump":3,"noses":4,"snoring":4,"moon":4,"living":5`)
   expect tab.texts(css("h2")) == ["The Sacred Figs"]
   expect tab.count(css(".trial.open")) == 7
 }
@@ -47,7 +58,7 @@ test "a record that can't be read is a fresh start" {
 
 test "after a trial is chosen from the keyboard, the space bar is the one button again" {
   tab = open_court()
-  tab.press_in("VII, Being Alive, not yet won", "space")
+  tab.press_in(trial_button(:living), "space")
   expect tab.is_visible("You need 5 votes of 9") and figures(tab) == ["0", "5", "9", "20.0s"]
   tab.press("space")
   expect tab.is_visible("Hold to speak")
@@ -56,9 +67,9 @@ test "after a trial is chosen from the keyboard, the space bar is the one button
 test "thinking better of a click on Start over doesn't cost the speech" {
   tab = open_court()
   call_jury(tab)
-  speak(tab, "space", 1s)
+  speak(tab, 1s)
   slide_off(tab, "Start over")
-  speak(tab, "space", 1s)
+  speak(tab, 1s)
   expect water(tab) == "18.0s"
 }
 
@@ -74,15 +85,9 @@ test "the keys still speak after a press on any control that doesn't end in a cl
   for done, label in labels {
     control = css("button", text: label)
     if is_right_click { tab.right_click(control) } else { slide_off(tab, control) }
-    speak(tab, key, 1s)
+    speak(tab, 1s, key: key)
     expect water(tab) == "{19 - done}.0s" and tab.is_visible("Mute")
   }
-}
-
-fn speak(tab: BrowserTab, key: Str, time: Duration) {
-  tab.key_down(key)
-  wait(time)
-  tab.key_up(key)
 }
 
 fn slide_off(tab: BrowserTab, target: Str) {
@@ -110,7 +115,7 @@ test "the speechwriter wins, but it doesn't count" {
   tab.click("Show me")
   wait(1m)
   expect tab.is_visible("5 for Lysias, 0 against")
-  expect tab.is_visible("I, The Sacred Figs, not yet won")
+  expect tab.is_visible(trial_button(:figs))
   tab.click("Plead it yourself")
   expect tab.is_visible("Hold to speak") and figures(tab) == ["0", "3", "5", "20.0s"]
   expect tab.texts(css("[aria-current=true]")) == ["I"]

@@ -1,5 +1,6 @@
 // Steps that the page tests share.
 import test_tabs { BrowserTab, becomes_true, css, open_blank_tab, open_tab, wait }
+import ./charges { Charge }
 import ./speechwriter { Hold, winning_timing }
 import ./trials { Trial }
 
@@ -21,9 +22,26 @@ pub fn open_touch_screen(width: Int, height: Int) -> BrowserTab {
 
 // Opens the page again, with nothing saved but these votes.
 pub fn reload_with(tab: BrowserTab, votes: Str) {
-  tab.store(:local, "record", "\{\"best_votes\":\{{votes}}}")
+  tab.store(:local, "record", record_of(votes))
   tab.reload()
 }
+
+// Whether these votes are saved, and no others.
+pub fn has_saved(tab: BrowserTab, votes: Str) -> Bool {
+  tab.stored(:local, "record") == record_of(votes)
+}
+
+fn record_of(votes: Str) -> Text { "\{\"best_votes\":\{{votes}}}" }
+
+// This finds the button only while its trial stands so.
+pub fn trial_button(charge: Charge, standing: Str = "not yet won") -> Text {
+  "{charge.numeral}, {charge.title}, {standing}"
+}
+
+pub fn choose_trial(tab: BrowserTab, charge: Charge) { tab.click(trial_button(charge)) }
+
+// After this, the next press can't be taken for the second half of a double press.
+pub fn outlast_double_press() { wait(1s) }
 
 pub fn open_calendar(tab: BrowserTab) { tab.click(css(".tonight")) }
 
@@ -42,12 +60,22 @@ pub fn call_jury(tab: BrowserTab) {
   wait(2s)
 }
 
+pub fn speak(tab: BrowserTab, time: Duration, key: Str = "space") {
+  tab.key_down(key)
+  wait(time)
+  tab.key_up(key)
+}
+
 // This leaves 18.0s of water, with the last drops still in the air.
 pub fn begin_speech(tab: BrowserTab) {
   call_jury(tab)
-  tab.key_down("space")
-  wait(2s)
-  tab.key_up("space")
+  speak(tab, 2s)
+}
+
+pub fn is_pressed(tab: BrowserTab) -> Bool {
+  state = tab.attribute("Hold to speak", "aria-pressed")
+  expect state == "true" or state == "false"
+  state == "true"
 }
 
 pub fn water(tab: BrowserTab) -> Text { tab.texts(css(".water"))[0] }
@@ -63,14 +91,12 @@ pub fn win(tab: BrowserTab, trial: Trial) {
 // Plays the speechwriter's timing by hand. It's in quarters of a second, so that's one frame each.
 pub fn plead(tab: BrowserTab, trial: Trial, votes: Int) {
   tab.set_frame_rate(4)
-  wait(1s)
+  outlast_double_press()
   call_jury(tab)
   var clock = 0
   for hold in holds_for(trial, votes) {
     wait(1s * (hold.from - clock) / 60)
-    tab.key_down("space")
-    wait(1s * (hold.to - hold.from) / 60)
-    tab.key_up("space")
+    speak(tab, 1s * (hold.to - hold.from) / 60)
     clock = hold.to
   }
 

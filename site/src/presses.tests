@@ -1,7 +1,10 @@
 // Presses that are aimed at a spot in the window, whatever comes to be there.
 import random
 import test_tabs { BrowserTab, css, wait }
-import ./playing { begin_speech, call_jury, open_court, open_touch_screen, whereabouts, win }
+import ./playing {
+  begin_speech, call_jury, choose_trial, is_pressed, open_court, open_touch_screen,
+  outlast_double_press, speak, trial_button, whereabouts, win,
+}
 import ./trials { Trial }
 
 with test_tabs
@@ -46,18 +49,23 @@ fn scene(tab: BrowserTab) -> Text {
   "{whereabouts(tab)}, {tab.texts(css("h2, .water, #button")).join(", ")}{sound}"
 }
 
+// This waits for the page to come to rest.
+fn scroll_down(tab: BrowserTab, pixels: F64) {
+  tab.scroll_by(css("canvas"), 0.0, pixels)
+  wait(1s)
+}
+
 test "on a scrolled phone, a tap on the picture calls the jury and does nothing else" {
   set_time_limit(120s)
   tab = open_touch_screen(390, 664)
   for spot in [(195.0, 78.0), (250.0, 120.0), (80.0, 120.0), (335.0, 120.0)] {
     for time in [30ms, 90ms, 250ms] {
-      tab.scroll_by(css("canvas"), 0.0, 1000.0)
-      wait(1s)
+      scroll_down(tab, 1000.0)
       expect tab.bounding_box(css("canvas")).y < 0.0
       Hand.finger.press(tab, spot, time: time)
       expect scene(tab) == "Night 1, I, 20.0s, Hold to speak"
-      wait(1s)
-      tab.click("I, The Sacred Figs, not yet won")
+      outlast_double_press()
+      choose_trial(tab, :figs)
     }
   }
 }
@@ -68,8 +76,7 @@ test "however the page is scrolled, any spot of the picture calls the jury and d
   tab = open_touch_screen(width, height)
   var chance = random.new(width)
   for _ in 0..12 {
-    tab.scroll_by(css("canvas"), 0.0, 300.0 * chance.float())
-    wait(1s)
+    scroll_down(tab, 300.0 * chance.float())
     picture = tab.bounding_box(css("canvas"))
     top = max(picture.y, 0.0)
     x = picture.x + picture.width * chance.float()
@@ -77,8 +84,8 @@ test "however the page is scrolled, any spot of the picture calls the jury and d
     hand = if chance.below(4) == 0 { Hand.mouse } else { Hand.finger }
     hand.press(tab, (x, y), time: 100ms * chance.below(10))
     expect scene(tab) == "Night 1, I, 20.0s, Hold to speak"
-    wait(1s)
-    tab.click("I, The Sacred Figs, not yet won")
+    outlast_double_press()
+    choose_trial(tab, :figs)
   }
 }
 
@@ -97,7 +104,7 @@ test "a press works nothing that has come under it since it went down" {
 
   for target in targets {
     if upheaval == :calendar_closes { tab.press_in("Night 1", "enter") }
-    wait(1s)
+    outlast_double_press()
     hand.go_down(tab, middle(tab, target))
     match upheaval {
       :calendar_opens => tab.press_in("Night 1", "enter")
@@ -111,7 +118,7 @@ test "a press works nothing that has come under it since it went down" {
     expect scene(tab) == before
     tab.resize(375, 553)
     tab.press("escape")
-    tab.press_in("I, The Sacred Figs, not yet won", "enter")
+    tab.press_in(trial_button(:figs), "enter")
   }
 }
 
@@ -122,7 +129,7 @@ test "a press on the red button takes no step but the one that it showed as the 
   win(tab, Trial(1, :figs))
   hand.go_down(tab, middle(tab, "#button"))
   tab.press("space")
-  wait(1s)
+  outlast_double_press()
   hand.let_go(tab)
   expect scene(tab) == "Night 1, II, The Plucked Man, 20.0s, Call the jury"
 
@@ -147,7 +154,7 @@ test "a mouse and a finger that are down together each work what they went down 
 
 // Presses a control once the last press is well over, and returns where that was.
 fn Hand.press_later(self, tab: BrowserTab, selector: Str) -> Spot {
-  wait(1s)
+  outlast_double_press()
   spot = middle(tab, selector)
   @press(tab, spot)
   spot
@@ -184,7 +191,7 @@ test "a double click on Close doesn't call the jury or speak, however long it's 
       expect scene(tab) == before
     }
 
-    wait(1s)
+    outlast_double_press()
   }
 
   expect scene(tab) == "Night 1, I, 18.0s, Hold to speak"
@@ -262,7 +269,7 @@ test "the picture speaks again just 40 pixels from the press that closed the cal
     hand.press(tab, outside)
     wait(gap)
     hand.go_down(tab, (outside.0 + right, outside.1 + down))
-    expect tab.attribute("Hold to speak", "aria-pressed") == "{speaks}"
+    expect is_pressed(tab) == speaks
     hand.let_go(tab)
   }
 }
@@ -286,9 +293,7 @@ test "a key neither starts the wait nor has to keep it" {
   call_jury(tab)
   _ = Hand.mouse.press_later(tab, ".tonight")
   _ = Hand.mouse.press_later(tab, ".close")
-  tab.key_down("space")
-  wait(1s)
-  tab.key_up("space")
+  speak(tab, 1s)
   expect scene(tab) == "Night 1, I, 19.0s, Hold to speak"
 
   // This click on the calendar's heading isn't what closes it.
@@ -297,7 +302,7 @@ test "a key neither starts the wait nor has to keep it" {
     heading = Hand.mouse.press_later(tab, ".calendar h2")
     tab.press_in("Close", key)
     Hand.mouse.go_down(tab, heading)
-    expect tab.attribute("Hold to speak", "aria-pressed") == "true"
+    expect is_pressed(tab)
     Hand.mouse.let_go(tab)
   }
 }

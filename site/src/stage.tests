@@ -1,6 +1,6 @@
 import test_tabs { BrowserTab, TestColor, css, wait }
 import ./last_chance { last_chance, next_to_be_lost }
-import ./playing { call_jury, figures, open_court, reload_with }
+import ./playing { call_jury, choose_trial, figures, open_court, reload_with, speak }
 import ./trials { Trial }
 
 with test_tabs
@@ -66,9 +66,7 @@ test "half of the speech leaves half of the jar, and wets only the far half of t
 test "each sign shows its juror's vote" {
   tab = open_court()
   call_jury(tab)
-  tab.key_down("space")
-  wait(13s)
-  tab.key_up("space")
+  speak(tab, 13s)
   wait(3s)
   expect figures(tab) == ["2", "3", "2", "7.0s"]
 
@@ -104,7 +102,7 @@ fn has_post(tab: BrowserTab, x: Int) -> Bool {
 
 test "the gold post shows in front of a cup, and the page says what it means" {
   tab = open_court()
-  tab.click("III, The Olive Stump, not yet won")
+  choose_trial(tab, :stump)
   call_jury(tab)
   oarsman = Trial(1, :stump).jury()[0]
   var clock = 0
@@ -123,7 +121,6 @@ test "the gold post stands where the rules put it, until nobody is undecided" {
   set_time_limit(120s)
   tab = open_court()
   tab.set_frame_rate(4)
-  wait(1s)
   call_jury(tab)
   var hearing = Trial(1, :figs).open(), places = List<Int>()
   while next_to_be_lost(hearing) is some(seat) {
@@ -132,9 +129,7 @@ test "the gold post stands where the rules put it, until nobody is undecided" {
     expect places.filter(place => has_post(tab, place)) == [x]
 
     // The pause lets the water and the remarks clear.
-    tab.key_down("space")
-    wait(2.5s)
-    tab.key_up("space")
+    speak(tab, 2.5s)
     wait(4s)
     for tick in 0..390 { hearing.tick(tick < 150) }
   }
@@ -145,7 +140,7 @@ test "the gold post stands where the rules put it, until nobody is undecided" {
 test "the month's longest banner, on one of its farthest posts, stays inside the picture" {
   tab = open_court()
   reload_with(tab, `"moon 24":1`)
-  tab.click("VI, The Moon Insulted, not yet won")
+  choose_trial(tab, :moon)
   call_jury(tab)
   wait(200ms)
   expect has_post(tab, 1010 - 788) and not is_gold(tab, 3, 611) and is_gold(tab, 20, 611)
@@ -156,7 +151,7 @@ test "on an upright phone, the post's words can be read for as long as it stands
   tab = open_court()
   tab.set_frame_rate(4)
   tab.resize(320, 568)
-  tab.click("II, The Plucked Man, not yet won")
+  choose_trial(tab, :rooster)
   if each(true, false) {
     tab.click("Show me")
   } else {

@@ -1,5 +1,5 @@
 import test_tabs { css, wait }
-import ./playing { call_jury, figures, open_court }
+import ./playing { call_jury, choose_trial, figures, open_court, speak }
 
 test "the speech stops when the water does, and goes on from the same word" with test_tabs {
   tab = open_court()
@@ -7,9 +7,7 @@ test "the speech stops when the water does, and goes on from the same word" with
 
   // Each press is 48 drops, and each letter takes about 3.4.
   for said in ["Shades of Athens,", "Shades of Athens, look at my"] {
-    tab.key_down("space")
-    wait(800ms)
-    tab.key_up("space")
+    speak(tab, 800ms)
     wait(1s)
     expect tab.texts(css(".transcript")) == [said]
   }
@@ -18,7 +16,7 @@ test "the speech stops when the water does, and goes on from the same word" with
 test "the caption says when a majority has gone out of reach" with test_tabs {
   set_time_limit(120s)
   tab = open_court()
-  tab.click("V, The Tragic Snore, not yet won")
+  choose_trial(tab, :snoring)
   call_jury(tab)
   tab.key_down("space")
 
