@@ -1,5 +1,6 @@
 import test_tabs { BoundingBox, BrowserTab, becomes_true, css, role, wait }
 import ./charges { Charge }
+import ./hands { Hand, middle }
 import ./playing {
   call_jury, choose_trial, figures, has_saved, open_court, open_touch_screen, plead, reload_with,
   water,
@@ -131,17 +132,16 @@ test "with storage full the red button still speaks, and the verdict says that v
   tab = open_touch_screen(390, 664)
   tab.set_storage_full(is_full)
   call_jury(tab)
-  button = tab.bounding_box(css("#button"))
-  tab.finger_down(css("#button"), button.width / 2.0, button.height / 2.0)
+  Hand.finger.go_down(tab, middle(tab, "#button"))
   expect becomes_true(10s, () => figures(tab)[0] == "1")
-  tab.finger_up()
+  Hand.finger.let_go(tab)
   expect water(tab) == "17.6s"
 
-  tab.finger_down(css("#button"), button.width / 2.0, button.height / 2.0)
+  Hand.finger.go_down(tab, middle(tab, "#button"))
   wait(1s)
   expect water(tab) == "16.6s"
   wait(20s)
-  tab.finger_up()
+  Hand.finger.let_go(tab)
   expect tab.is_visible("Guilty") and tab.is_visible(votes_notice) == is_full
   tab.tap("Plead again")
   expect tab.is_visible("Hold to speak")

@@ -1,5 +1,6 @@
 import test_tabs { BrowserTab, css, wait }
 import ./charges { Charge }
+import ./hands { Hand, middle, sky }
 import ./playing {
   call_jury, choose_night, choose_trial, figures, open_court, outlast_double_press, speak,
   whereabouts, win,
@@ -64,10 +65,7 @@ test "letting go of the mouse after the verdict doesn't dismiss it" {
   set_time_limit(120s)
   tab = open_court()
   call_jury(tab)
-  tab.hover("Hold to speak")
-  tab.pointer_down()
-  wait(24s)
-  tab.pointer_up()
+  Hand.mouse.press(tab, middle(tab, "#button"), time: 24s)
   expect tab.texts(css("h2")) == ["Guilty"]
 }
 
@@ -124,41 +122,47 @@ test "a double click on Next charge leaves the charge up, until a click a second
   expect tab.texts(css("h2, #button")) == ["Hold to speak"]
 }
 
-// A new board can move the button, so the second half of a double press may land on the picture.
-type Press = click | tap | space | enter | click_picture | tap_picture
+// The ways of going on by the red button.
+type WayOn = hand(Hand) | space
 
-fn Press.make(self, tab: BrowserTab) {
+fn WayOn.go(self, tab: BrowserTab) {
   match self {
-    :click => tab.click(css("#button"))
-    :tap => tab.tap(css("#button"))
-    :space | :enter => tab.press(@name)
-    :click_picture => tab.click(css("canvas"))
-    :tap_picture => tab.tap(css("canvas"))
+    :hand(hand) => hand.click(tab, css("#button"))
+    :space => tab.press("space")
   }
 }
 
 test "no press takes a charge down within half a second of the press that put it up" {
   set_time_limit(240s)
   (trial, first, charge) = each(
-    (Trial(1, :living), Press.click, "The Sacred Figs"),
-    (Trial(1, :figs), Press.tap, "The Plucked Man"),
-    (Trial(1, :stump), Press.space, "The Stone Noses"),
+    (Trial(1, :living), WayOn.hand(:mouse), "The Sacred Figs"),
+    (Trial(1, :figs), WayOn.hand(:finger), "The Plucked Man"),
+    (Trial(1, :stump), WayOn.space, "The Stone Noses"),
   )
   tab = open_court()
   choose_trial(tab, trial.charge)
   win(tab, trial)
-  first.make(tab)
+  first.go(tab)
   for gap in [0ms, 100ms, 150ms, 250ms] {
     wait(gap)
-    for second in Press.all {
-      second.make(tab)
+    for key in ["space", "enter"] {
+      tab.press(key)
       expect tab.texts(css("h2, #button")) == [charge, "Call the jury"]
+    }
+
+    // A new board can move the button, so the second half of a double press may land on the
+    // picture.
+    for target in [css("#button"), css("canvas")] {
+      for hand in Hand.all {
+        hand.click(tab, target)
+        expect tab.texts(css("h2, #button")) == [charge, "Call the jury"]
+      }
     }
   }
 
   // Those presses didn't make the wait any longer.
   wait(500ms)
-  first.make(tab)
+  first.go(tab)
   expect tab.texts(css("h2, #button")) == ["Hold to speak"]
 }
 
@@ -168,15 +172,9 @@ test "the picture takes no press during Show me, or after a verdict" {
   tab.set_frame_rate(4)
   tab.click("Show me")
   wait(3s)
-  click_the_sky(tab)
+  Hand.mouse.press(tab, sky(tab))
   tab.click("Plead it yourself")
   speak(tab, 26s)
-  click_the_sky(tab)
+  Hand.mouse.press(tab, sky(tab))
   expect tab.texts(css("h2, #button")) == ["Guilty", "Plead again"]
-}
-
-fn click_the_sky(tab: BrowserTab) {
-  tab.point_at(css("canvas"), 20.0, 20.0)
-  tab.pointer_down()
-  tab.pointer_up()
 }

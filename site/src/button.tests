@@ -1,4 +1,5 @@
 import test_tabs { css, wait }
+import ./hands { Hand, sky, slide_off, spot_in }
 import ./playing { call_jury, figures, is_pressed, open_court, speak, water }
 
 with test_tabs
@@ -24,11 +25,7 @@ test "the press that calls the jury spends no water, however long it lasts" {
 test "a press that's dragged off the button still ends when it's let go" {
   tab = open_court()
   call_jury(tab)
-  tab.hover("Hold to speak")
-  tab.pointer_down()
-  wait(1s)
-  tab.point_at(css("canvas"), 20.0, 20.0)
-  tab.pointer_up()
+  slide_off(tab, "Hold to speak", time: 1s)
   wait(1s)
   expect water(tab) == "19.0s"
 }
@@ -36,17 +33,17 @@ test "a press that's dragged off the button still ends when it's let go" {
 test "a finger goes on speaking as it slides" {
   tab = open_court()
   call_jury(tab)
-  tab.finger_down(css("canvas"), 300.0, 300.0)
+  Hand.finger.go_down(tab, spot_in(tab, "canvas", 300.0, 300.0))
   tab.finger_move(css("canvas"), 400.0, 200.0)
   expect is_pressed(tab)
-  tab.finger_up()
+  Hand.finger.let_go(tab)
   expect not is_pressed(tab)
 }
 
 test "with a finger and a key both down, the water runs until the last is gone" {
   tab = open_court()
   call_jury(tab)
-  tab.finger_down(css("canvas"), 300.0, 300.0)
+  Hand.finger.go_down(tab, spot_in(tab, "canvas", 300.0, 300.0))
   tab.press("space")
   wait(1s)
   tab.cancel_touch()
@@ -96,7 +93,7 @@ test "the spout stops when a menu or the Command key would hide the end of a pre
 
 test "a touch on the picture calls the jury, and spends no water" {
   tab = open_court()
-  tab.finger_down(css("canvas"), 20.0, 20.0)
+  Hand.finger.go_down(tab, sky(tab))
   wait(3s)
   expect tab.is_visible("Hold to speak") and water(tab) == "20.0s"
 }

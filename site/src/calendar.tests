@@ -1,4 +1,5 @@
 import test_tabs { BrowserTab, TestColor, css, open_tab, role, wait }
+import ./hands { Hand, spot_in }
 import ./playing {
   begin_speech, call_jury, choose_night, choose_trial, figures, open_calendar, open_court,
   outlast_double_press, plead, reload_with, water, whereabouts,
@@ -212,9 +213,7 @@ test "a key or a click that closes the calendar doesn't call the jury" {
   tab.press_in("Close", each("space", "enter"))
   outlast_double_press()
   open_calendar(tab)
-  tab.point_at(role(:dialog), -100.0, 20.0)
-  tab.pointer_down()
-  tab.pointer_up()
+  Hand.mouse.press(tab, spot_in(tab, "dialog", -100.0, 20.0))
   expect tab.texts(css("h2, #button")) == ["The Sacred Figs", "Call the jury"]
 }
 
@@ -262,11 +261,7 @@ fn WayBack.go(self, tab: BrowserTab) {
   match self {
     :escape | :space | :enter => tab.press(@name)
     :close => tab.click("Close")
-    :outside => {
-      tab.point_at(role(:dialog), -100.0, 200.0)
-      tab.pointer_down()
-      tab.pointer_up()
-    }
+    :outside => Hand.mouse.press(tab, spot_in(tab, "dialog", -100.0, 200.0))
     :click_night => tab.click(css(".night[aria-current=true]"))
     :tap_night => tab.tap(css(".night[aria-current=true]"))
   }

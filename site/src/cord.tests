@@ -1,5 +1,6 @@
 // Taking the cord from Lysias, on the page.
 import test_tabs { BrowserTab, css, wait }
+import ./hands { Hand, middle }
 import ./playing {
   choose_night, choose_trial, figures, has_saved, open_calendar, open_court, outlast_double_press,
   water,
@@ -55,39 +56,23 @@ test "the key that takes the cord never speaks, his drops come down, and the pic
   }
 
   tab.key_up(key)
-  tab.hover(css("canvas"))
-  tab.pointer_down()
-  wait(500ms)
-  tab.pointer_up()
+  Hand.mouse.press(tab, middle(tab, "canvas"), time: 500ms)
   wait(1s)
   expect water(tab) == "18.5s"
 }
 
-fn press_down(tab: BrowserTab, is_finger: Bool) {
-  if is_finger {
-    tab.finger_down(css("#button"), 40.0, 20.0)
-  } else {
-    tab.hover(css("#button"))
-    tab.pointer_down()
-  }
-}
-
-fn let_go(tab: BrowserTab, is_finger: Bool) {
-  if is_finger { tab.finger_up() } else { tab.pointer_up() }
-}
-
 test "a mouse or a finger takes the cord as it goes down, and only the next press speaks" {
   set_time_limit(120s)
-  is_finger = each(false, true)
+  hand = each(Hand.all)
   tab = show_the_stump()
   wait(3s)
   tab.right_click("Plead it yourself")
   wait(1s)
   for reading in ["18.0s", "16.0s"] {
-    press_down(tab, is_finger)
+    hand.go_down(tab, middle(tab, "#button"))
     wait(2s)
     expect tab.is_visible("Hold to speak")
-    let_go(tab, is_finger)
+    hand.let_go(tab)
     wait(1s)
     expect water(tab) == reading
   }
@@ -95,13 +80,12 @@ test "a mouse or a finger takes the cord as it goes down, and only the next pres
 
 test "the next press on the button speaks, however soon it comes" {
   set_time_limit(120s)
-  (is_finger, gap) = (each(false, true), each(0ms, 250ms))
+  (hand, gap) = (each(Hand.all), each(0ms, 250ms))
   tab = show_the_stump()
   wait(4s)
-  press_down(tab, is_finger)
-  let_go(tab, is_finger)
+  hand.press(tab, middle(tab, "#button"))
   wait(gap)
-  press_down(tab, is_finger)
+  hand.go_down(tab, middle(tab, "#button"))
   wait(1s)
   expect water(tab) == "17.0s"
 }
@@ -111,7 +95,7 @@ test "Space speaks after a press has taken the cord, whichever control had the f
   tab = show_the_stump()
   tab.focus(each("Start over", "Plead it yourself"))
   wait(4s)
-  if each(false, true) { tab.tap("Plead it yourself") } else { tab.click("Plead it yourself") }
+  each(Hand.all).click(tab, "Plead it yourself")
   tab.key_down("space")
   wait(1s)
   expect water(tab) == "17.0s"
@@ -119,33 +103,22 @@ test "Space speaks after a press has taken the cord, whichever control had the f
 
 test "a press that takes the cord and lasts until the verdict doesn't dismiss it" {
   set_time_limit(120s)
-  is_finger = each(false, true)
+  hand = each(Hand.all)
   tab = show_the_stump()
   wait(35s)
-  press_down(tab, is_finger)
-  wait(6s)
-  let_go(tab, is_finger)
+  hand.press(tab, middle(tab, "#button"), time: 6s)
   expect tab.texts(css("h2, #button")) == ["Remembered by all", "Next charge"]
 }
 
 test "a press on the button behind the calendar doesn't take the cord" {
   set_time_limit(120s)
-  is_finger = each(false, true)
+  hand = each(Hand.all)
   tab = show_the_stump()
   wait(3s)
   button = tab.bounding_box(css("#button"))
   open_calendar(tab)
   outlast_double_press()
-  calendar = tab.bounding_box(css(".calendar"))
-  (x, y) = (button.x + button.width - 20.0 - calendar.x, button.y + 20.0 - calendar.y)
-  if is_finger {
-    tab.finger_down(css(".calendar"), x, y)
-  } else {
-    tab.point_at(css(".calendar"), x, y)
-    tab.pointer_down()
-  }
-
-  let_go(tab, is_finger)
+  hand.press(tab, (button.x + button.width - 20.0, button.y + 20.0))
   tab.press("escape")
   wait(1s)
   expect offers_cord(tab)
@@ -192,8 +165,7 @@ test "neither the picture nor the key that closes the calendar takes the cord" {
   tab.set_frame_rate(4)
   tab.click("Show me")
   wait(3s)
-  tab.click(css("canvas"))
-  tab.tap(css("canvas"))
+  for hand in Hand.all { hand.click(tab, css("canvas")) }
   open_calendar(tab)
   tab.press_in("Close", "space")
   expect offers_cord(tab)

@@ -1,4 +1,5 @@
-import test_tabs { BrowserTab, css, role, wait }
+import test_tabs { css, role, wait }
+import ./hands { slide_off }
 import ./playing {
   call_jury, choose_trial, figures, has_saved, open_court, reload_with, speak, trial_button, water,
   win,
@@ -88,13 +89,6 @@ test "the keys still speak after a press on any control that doesn't end in a cl
     speak(tab, 1s, key: key)
     expect water(tab) == "{19 - done}.0s" and tab.is_visible("Mute")
   }
-}
-
-fn slide_off(tab: BrowserTab, target: Str) {
-  tab.hover(target)
-  tab.pointer_down()
-  tab.point_at(css("canvas"), 20.0, 20.0)
-  tab.pointer_up()
 }
 
 test "starting over in the middle of a word fills the jar and stops the spout" {

@@ -1,6 +1,7 @@
 // Presses that are aimed at a spot in the window, whatever comes to be there.
 import random
 import test_tabs { BrowserTab, css, wait }
+import ./hands { Hand, Spot, middle }
 import ./playing {
   begin_speech, call_jury, choose_trial, is_pressed, open_court, open_touch_screen,
   outlast_double_press, speak, trial_button, whereabouts, win,
@@ -8,40 +9,6 @@ import ./playing {
 import ./trials { Trial }
 
 with test_tabs
-
-type Spot = (F64, F64)
-type Hand = mouse | finger
-
-fn Hand.go_down(self, tab: BrowserTab, spot: Spot) {
-  front = if tab.count(css("dialog")) == 1 { css("dialog") } else { css("html") }
-  box = tab.bounding_box(front)
-  (x, y) = (spot.0 - box.x, spot.1 - box.y)
-  match self {
-    :finger => tab.finger_down(front, x, y)
-    :mouse => {
-      tab.point_at(front, x, y)
-      tab.pointer_down()
-    }
-  }
-}
-
-fn Hand.let_go(self, tab: BrowserTab) {
-  match self {
-    :finger => tab.finger_up()
-    :mouse => tab.pointer_up()
-  }
-}
-
-fn Hand.press(self, tab: BrowserTab, spot: Spot, time: Duration = 0s) {
-  @go_down(tab, spot)
-  wait(time)
-  @let_go(tab)
-}
-
-fn middle(tab: BrowserTab, selector: Str) -> Spot {
-  box = tab.bounding_box(css(selector))
-  (box.x + box.width / 2.0, box.y + box.height / 2.0)
-}
 
 // All that a press could change: the trial, the boards, the water, the button and the sound.
 fn scene(tab: BrowserTab) -> Text {
@@ -94,7 +61,7 @@ type Upheaval = calendar_opens | calendar_closes | phone_turns
 
 test "a press works nothing that has come under it since it went down" {
   set_time_limit(240s)
-  (hand, upheaval) = (each(Hand.finger, Hand.mouse), each(Upheaval.all))
+  (hand, upheaval) = (each(Hand.all), each(Upheaval.all))
   tab = open_touch_screen(375, 553)
   targets: List<Text> = match upheaval {
     :calendar_opens => ["canvas", "#button", ".trial:last-child", ".docket .icon", "h1"]
@@ -124,7 +91,7 @@ test "a press works nothing that has come under it since it went down" {
 
 test "a press on the red button takes no step but the one that it showed as the press went down" {
   set_time_limit(240s)
-  hand = each(Hand.finger, Hand.mouse)
+  hand = each(Hand.all)
   tab = open_touch_screen(390, 664)
   win(tab, Trial(1, :figs))
   hand.go_down(tab, middle(tab, "#button"))
