@@ -1,11 +1,5 @@
-import test_tabs { BoundingBox, BrowserTab, becomes_true, css, role, wait }
-import ./charges { Charge }
-import ./hands { Hand, middle }
-import ./playing {
-  call_jury, choose_trial, figures, has_saved, open_court, open_touch_screen, plead, reload_with,
-  water,
-}
-import ./trials { Trial }
+import test_tabs { BoundingBox, BrowserTab, css, role, wait }
+import ./playing { call_jury, open_court, reload_with }
 
 with test_tabs
 
@@ -103,7 +97,7 @@ test "at every point of a trial, all that's needed to play shows in any window" 
 const needed_to_play = "canvas, #button, main:not(:has(.board)) .caption"
 
 // The windows in which any of these parts is cut off or covered.
-fn misfits(tab: BrowserTab, parts: Str = needed_to_play) -> List<(Int, Int)> {
+pub fn misfits(tab: BrowserTab, parts: Str = needed_to_play) -> List<(Int, Int)> {
   var found = List<(Int, Int)>()
   for width in widths {
     for height in heights.filter(height => max(width, height) >= 568) {
@@ -121,82 +115,6 @@ fn fit(boxes: [BoundingBox], width: F64, height: F64) -> Bool {
     is_inside = 0.0 <= box.x <= width - box.width and 0.0 <= box.y <= height - box.height
     is_inside and boxes.count(other => other.overlaps(box)) == 1
   })
-}
-
-const votes_notice = "Your votes can't be saved on this device."
-const sound_notice = "The sound setting won't outlast this visit."
-
-test "with storage full the red button still speaks, and the verdict says that votes aren't kept" {
-  set_time_limit(120s)
-  is_full = each(true, false)
-  tab = open_touch_screen(390, 664)
-  tab.set_storage_full(is_full)
-  call_jury(tab)
-  Hand.finger.go_down(tab, middle(tab, "#button"))
-  expect becomes_true(10s, () => figures(tab)[0] == "1")
-  Hand.finger.let_go(tab)
-  expect water(tab) == "17.6s"
-
-  Hand.finger.go_down(tab, middle(tab, "#button"))
-  wait(1s)
-  expect water(tab) == "16.6s"
-  wait(20s)
-  Hand.finger.let_go(tab)
-  expect tab.is_visible("Guilty") and tab.is_visible(votes_notice) == is_full
-  tab.tap("Plead again")
-  expect tab.is_visible("Hold to speak")
-}
-
-// These are Stet's own notices, and the game's.
-const notices = "[role=alert], [role=status], .unsaved"
-
-test "when nothing can be saved, the notices can be read in any window, and cover nothing" {
-  set_time_limit(300s)
-  tab = open_court()
-  tab.set_frame_rate(4)
-  tab.set_storage_full(true)
-  tab.click("Mute")
-
-  // This trial has the tallest verdict.
-  choose_trial(tab, :living)
-  expect misfits(tab, parts: "#button, .docket button, {notices}") == []
-  plead(tab, Trial(1, :living), 1)
-  expect misfits(tab, parts: "canvas, #button, .tally, {notices}") == []
-
-  tab.key_down("space")
-  wait(24s)
-  expect tab.texts(css(notices)) == [votes_notice, sound_notice]
-  expect misfits(tab, parts: "#button, .docket button, {notices}") == []
-}
-
-test "a board speaks of the votes or the sound just while they aren't being kept" {
-  set_time_limit(240s)
-  tab = open_court()
-  tab.set_frame_rate(4)
-  tab.set_storage_full(true)
-  tab.click("Mute")
-  tab.set_storage_full(false)
-  expect notices_after_a_vote(tab, :figs) == [sound_notice]
-  tab.click("Unmute")
-  tab.set_storage_full(true)
-
-  // This speech is no better than the one that's saved, so nothing is lost.
-  expect notices_after_a_vote(tab, :figs) == []
-  expect notices_after_a_vote(tab, :stump) == [votes_notice]
-  tab.set_storage_full(false)
-  expect notices_after_a_vote(tab, :stump) == []
-  expect has_saved(tab, `"figs":1,"stump":1`)
-}
-
-// Wins one vote, and leaves for the charge.
-fn notices_after_a_vote(tab: BrowserTab, charge: Charge) -> List<Text> {
-  choose_trial(tab, charge)
-  call_jury(tab)
-  tab.key_down("space")
-  expect becomes_true(10s, () => figures(tab)[0] == "1")
-  tab.key_up("space")
-  choose_trial(tab, charge)
-  tab.texts(css(notices))
 }
 
 test "no jumble of presses breaks the page" {

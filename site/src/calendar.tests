@@ -2,51 +2,11 @@ import test_tabs { BrowserTab, TestColor, css, open_tab, role, wait }
 import ./hands { Hand, spot_in }
 import ./playing {
   begin_speech, call_jury, choose_night, choose_trial, figures, open_calendar, open_court,
-  outlast_double_press, plead, reload_with, water, whereabouts,
+  outlast_double_press, reload_with, water, whereabouts,
 }
 import ./trials { Trial }
 
 with test_tabs
-
-const one_night = `"figs":5,"rooster":3,"stump":2,"noses":4,"snoring":4,"moon":4,"living":5`
-
-test "the votes that were saved when there was only one night belong to night 1" {
-  tab = open_court()
-  expect whereabouts(tab) == "Night 1, I"
-  reload_with(tab, one_night)
-  expect whereabouts(tab) == "Night 2, I" and tab.count(css(".trial.open")) == 7
-  open_calendar(tab)
-  expect tab.texts(css(".night.acquitted > *")) == ["1", "7 won", "27 of 43"]
-  expect tab.count(css(".night.unanimous")) == 0
-  tab.click("Night 1, 7 won, 27 of 43, acquitted")
-  expect whereabouts(tab) == "Night 1, I" and tab.texts(css(".trial.unanimous")) == ["I"]
-  expect tab.count(css(".trial.acquitted")) == 6
-
-  reload_with(tab, one_night.replace(`"noses":4`, `"noses":3`))
-  expect whereabouts(tab) == "Night 1, IV"
-}
-
-test "two tabs on different nights each keep their votes, for that night alone" {
-  set_time_limit(240s)
-  (first, second) = (open_court(), open_court())
-  second.set_frame_rate(4)
-  for (tab, night, votes) in [(first, 4, 3), (second, 9, 2)] {
-    choose_night(tab, night)
-    plead(tab, Trial(night, :figs), votes)
-  }
-
-  var month = List.filled_by(30, i => "{i + 1}, 0 won, 0 of 43")
-  month[3] = "4, 1 won, 3 of 43"
-  month[8] = "9, 0 won, 2 of 43"
-  for tab in [first, second] {
-    tab.reload()
-    expect whereabouts(tab) == "Night 9, I"
-    open_calendar(tab)
-    expect tab.texts(css(".night > *")).chunks(3).map(parts => parts.join(", ")) == month
-    tab.click(css("#night-4"))
-    expect whereabouts(tab) == "Night 4, II"
-  }
-}
 
 test "Lysias's votes don't count on a later night, whose jury is the same on any visit" {
   set_time_limit(240s)

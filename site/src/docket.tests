@@ -1,9 +1,6 @@
 import test_tabs { css, role, wait }
 import ./hands { slide_off }
-import ./playing {
-  call_jury, choose_trial, figures, has_saved, open_court, reload_with, speak, trial_button, water,
-  win,
-}
+import ./playing { call_jury, figures, open_court, speak, trial_button, water }
 
 with test_tabs
 
@@ -15,46 +12,6 @@ test "each trial's button gives its numeral, its title and how it stands" {
   ] {
     expect tab.is_visible("{label}, not yet won")
   }
-}
-
-test "a win is kept, and the next visit opens at the next trial" {
-  set_time_limit(120s)
-  tab = open_court()
-  win(tab, Trial(1, :figs))
-  tab.reload()
-  expect tab.texts(css("h2")) == ["The Plucked Man"]
-  expect tab.is_visible(trial_button(:figs, standing: "remembered by all"))
-  expect tab.is_visible(trial_button(:rooster))
-  expect tab.texts(css(".trial.unanimous")) == ["I"]
-}
-
-test "each vote is saved as it's won, and two tabs that plead at once both keep theirs" {
-  set_time_limit(120s)
-  (first, second) = (open_court(), open_court())
-  choose_trial(second, :stump)
-  for tab in [first, second] {
-    tab.set_frame_rate(4)
-    tab.click("Call the jury")
-    tab.key_down("space")
-  }
-
-  wait(20s)
-  expect figures(first)[0] == "2" and figures(second)[0] == "1"
-  expect has_saved(first, `"figs":2,"stump":1`)
-}
-
-test "when every trial of a night has been won, the next night begins" {
-  tab = open_court()
-  reload_with(tab, `"figs":3,"rooster":3,"stump":3,"noses":4,"snoring":4,"moon":4,"living":5`)
-  expect tab.texts(css("h2")) == ["The Sacred Figs"]
-  expect tab.count(css(".trial.open")) == 7
-}
-
-test "a record that can't be read is a fresh start" {
-  tab = open_court()
-  tab.store(:local, "record", "[nonsense")
-  tab.reload()
-  expect tab.texts(css("h2")) == ["The Sacred Figs"]
 }
 
 test "after a trial is chosen from the keyboard, the space bar is the one button again" {
@@ -124,13 +81,4 @@ test "the one button interrupts the speechwriter" {
   tab.press("space")
   wait(3s)
   expect water(tab) == "19.0s"
-}
-
-test "muting is remembered, and the space bar doesn't undo it" {
-  tab = open_court()
-  tab.click("Mute")
-  tab.press("space")
-  expect tab.is_visible("Hold to speak")
-  tab.reload()
-  expect tab.is_visible("Unmute")
 }
