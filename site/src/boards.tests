@@ -1,10 +1,6 @@
-import test_tabs { BrowserTab, css, wait }
+import test_tabs { css, wait }
 import ./charges { Charge }
-import ./hands { Hand, middle, sky }
-import ./playing {
-  call_jury, choose_night, choose_trial, figures, open_court, outlast_double_press, speak,
-  whereabouts, win,
-}
+import ./playing { call_jury, choose_night, choose_trial, figures, open_court, whereabouts, win }
 import ./trials { Trial }
 
 with test_tabs
@@ -61,14 +57,6 @@ test "a verdict that names all nine jurors stays inside the picture" {
   }
 }
 
-test "letting go of the mouse after the verdict doesn't dismiss it" {
-  set_time_limit(120s)
-  tab = open_court()
-  call_jury(tab)
-  Hand.mouse.press(tab, middle(tab, "#button"), time: 24s)
-  expect tab.texts(css("h2")) == ["Guilty"]
-}
-
 test "the winning timing wins when it's played on the space bar, and leads to the next charge" {
   set_time_limit(120s)
   tab = open_court()
@@ -107,74 +95,4 @@ test "when all of night 30 has been won in order, night 1 follows it" {
     expect tab.texts(css("h2, #button")) == ["The Sacred Figs", "Call the jury"]
     tab.reload()
   }
-}
-
-test "a double click on Next charge leaves the charge up, until a click a second later" {
-  set_time_limit(120s)
-  target = each(css("canvas"), css("#button"))
-  tab = open_court()
-  win(tab, Trial(1, :figs))
-  tab.double_click("Next charge")
-  tab.right_click(css("canvas"))
-  expect tab.texts(css("h2, #button")) == ["The Plucked Man", "Call the jury"]
-  outlast_double_press()
-  tab.click(target)
-  expect tab.texts(css("h2, #button")) == ["Hold to speak"]
-}
-
-// The ways of going on by the red button.
-type WayOn = hand(Hand) | space
-
-fn WayOn.go(self, tab: BrowserTab) {
-  match self {
-    :hand(hand) => hand.click(tab, css("#button"))
-    :space => tab.press("space")
-  }
-}
-
-test "no press takes a charge down within half a second of the press that put it up" {
-  set_time_limit(240s)
-  (trial, first, charge) = each(
-    (Trial(1, :living), WayOn.hand(:mouse), "The Sacred Figs"),
-    (Trial(1, :figs), WayOn.hand(:finger), "The Plucked Man"),
-    (Trial(1, :stump), WayOn.space, "The Stone Noses"),
-  )
-  tab = open_court()
-  choose_trial(tab, trial.charge)
-  win(tab, trial)
-  first.go(tab)
-  for gap in [0ms, 100ms, 150ms, 250ms] {
-    wait(gap)
-    for key in ["space", "enter"] {
-      tab.press(key)
-      expect tab.texts(css("h2, #button")) == [charge, "Call the jury"]
-    }
-
-    // A new board can move the button, so the second half of a double press may land on the
-    // picture.
-    for target in [css("#button"), css("canvas")] {
-      for hand in Hand.all {
-        hand.click(tab, target)
-        expect tab.texts(css("h2, #button")) == [charge, "Call the jury"]
-      }
-    }
-  }
-
-  // Those presses didn't make the wait any longer.
-  wait(500ms)
-  first.go(tab)
-  expect tab.texts(css("h2, #button")) == ["Hold to speak"]
-}
-
-test "the picture takes no press during Show me, or after a verdict" {
-  set_time_limit(120s)
-  tab = open_court()
-  tab.set_frame_rate(4)
-  tab.click("Show me")
-  wait(3s)
-  Hand.mouse.press(tab, sky(tab))
-  tab.click("Plead it yourself")
-  speak(tab, 26s)
-  Hand.mouse.press(tab, sky(tab))
-  expect tab.texts(css("h2, #button")) == ["Guilty", "Plead again"]
 }

@@ -116,3 +116,16 @@ test "a right click on the picture leaves the charge up, and a left click calls 
   tab.click(css("canvas"))
   expect tab.texts(css("#button")) == ["Hold to speak"]
 }
+
+test "the picture takes no press during Show me, or after a verdict" {
+  set_time_limit(120s)
+  tab = open_court()
+  tab.set_frame_rate(4)
+  tab.click("Show me")
+  wait(3s)
+  Hand.mouse.press(tab, sky(tab))
+  tab.click("Plead it yourself")
+  speak(tab, 26s)
+  Hand.mouse.press(tab, sky(tab))
+  expect tab.texts(css("h2, #button")) == ["Guilty", "Plead again"]
+}

@@ -92,22 +92,6 @@ test "every night can be seen and tapped, on a small phone either way up" {
   }
 }
 
-test "the second half of a double click does nothing to whatever the calendar covers or uncovers" {
-  set_time_limit(120s)
-  (width, height) = each((320, 568), (568, 320))
-  tab = open_court()
-  tab.resize(width, height)
-  for night in [2, 3, 4, 5, 8, 13, 28, 30] {
-    outlast_double_press()
-    before = whereabouts(tab)
-    tab.double_click(css(".tonight"))
-    expect tab.is_visible(role(:dialog)) and whereabouts(tab) == before
-    tab.double_click(css("#night-{night}"))
-    expect whereabouts(tab) == "Night {night}, I" and tab.is_visible("Mute")
-    expect tab.texts(css("h2, #button")) == ["The Sacred Figs", "Call the jury"]
-  }
-}
-
 // These cross the jar, the stream and the cups.
 fn glimpse(tab: BrowserTab) -> List<TestColor> {
   spots = List.filled_by(20, i => (100 + 45 * i, 398)) + [(1000, 260), (1165, 160)]

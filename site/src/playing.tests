@@ -83,6 +83,12 @@ pub fn water(tab: BrowserTab) -> Text { tab.texts(css(".water"))[0] }
 // The votes, the votes needed, the jurors in reach and the water.
 pub fn figures(tab: BrowserTab) -> List<Text> { tab.texts(css(".tally dd")) }
 
+// All that a press could change: the trial, the boards, the water, the button and the sound.
+pub fn scene(tab: BrowserTab) -> Text {
+  sound = if tab.count(css("[aria-label=Mute]")) == 1 { "" } else { ", muted" }
+  "{whereabouts(tab)}, {tab.texts(css("h2, .water, #button")).join(", ")}{sound}"
+}
+
 pub fn win(tab: BrowserTab, trial: Trial) {
   plead(tab, trial, trial.jury().size)
   expect becomes_true(20s, () => tab.is_visible(css(".board")))
