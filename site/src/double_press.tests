@@ -10,60 +10,50 @@ import ./trials { Trial }
 
 with test_tabs
 
-test "a double click on Next charge leaves the charge up, until a click a second later" {
-  set_time_limit(120s)
-  target = each(css("canvas"), css("#button"))
-  tab = open_court()
-  win(tab, Trial(1, :figs))
-  tab.double_click("Next charge")
-  tab.right_click(css("canvas"))
-  expect tab.texts(css("h2, #button")) == ["The Plucked Man", "Call the jury"]
-  outlast_double_press()
-  tab.click(target)
-  expect tab.texts(css("h2, #button")) == ["Hold to speak"]
-}
-
-// The ways of going on by the red button.
-type WayOn = hand(Hand) | space
+// A new board can move the button, so the second half of a double press may land on the picture.
+type WayOn = red_button(Hand) | picture(Hand) | space | enter | double_click
 
 fn WayOn.go(self, tab: BrowserTab) {
   match self {
-    :hand(hand) => hand.click(tab, css("#button"))
+    :red_button(hand) => hand.click(tab, css("#button"))
+    :picture(hand) => hand.click(tab, css("canvas"))
     :space => tab.press("space")
+    :enter => tab.press("enter")
+    :double_click => tab.double_click(css("#button"))
   }
 }
 
-test "no press takes a charge down within half a second of the press that put it up" {
-  set_time_limit(240s)
-  (trial, first, charge) = each(
-    (Trial(1, :living), WayOn.hand(:mouse), "The Sacred Figs"),
-    (Trial(1, :figs), WayOn.hand(:finger), "The Plucked Man"),
-    (Trial(1, :stump), WayOn.space, "The Stone Noses"),
+const single_presses: List<WayOn> = [
+  :red_button(:mouse), :red_button(:finger), :space, :enter, :picture(:mouse), :picture(:finger),
+]
+
+test "no press takes a charge down until three quarters of a second after it's put up" {
+  set_time_limit(300s)
+  (trial, first, last, charge) = each(
+    (Trial(1, :living), WayOn.red_button(:mouse), WayOn.red_button(:mouse), "The Sacred Figs"),
+    (Trial(1, :figs), WayOn.red_button(:finger), WayOn.red_button(:finger), "The Plucked Man"),
+    (Trial(1, :stump), WayOn.space, WayOn.space, "The Stone Noses"),
+    (Trial(1, :figs), WayOn.double_click, WayOn.red_button(:mouse), "The Plucked Man"),
+    (Trial(1, :figs), WayOn.double_click, WayOn.picture(:mouse), "The Plucked Man"),
   )
   tab = open_court()
   choose_trial(tab, trial.charge)
   win(tab, trial)
   first.go(tab)
-  for gap in [0ms, 100ms, 150ms, 250ms] {
-    wait(gap)
-    for key in ["space", "enter"] {
-      tab.press(key)
-      expect tab.texts(css("h2, #button")) == [charge, "Call the jury"]
-    }
+  tab.right_click(css("canvas"))
 
-    // A new board can move the button, so the second half of a double press may land on the
-    // picture.
-    for target in [css("#button"), css("canvas")] {
-      for hand in Hand.all {
-        hand.click(tab, target)
-        expect tab.texts(css("h2, #button")) == [charge, "Call the jury"]
-      }
+  // These add up to 740 ms.
+  for gap in [0ms, 100ms, 150ms, 250ms, 240ms] {
+    wait(gap)
+    for second in single_presses {
+      second.go(tab)
+      expect tab.texts(css("h2, #button")) == [charge, "Call the jury"]
     }
   }
 
   // Those presses didn't make the wait any longer.
-  wait(500ms)
-  first.go(tab)
+  wait(10ms)
+  last.go(tab)
   expect tab.texts(css("h2, #button")) == ["Hold to speak"]
 }
 
@@ -116,36 +106,36 @@ test "on a small phone, a second tap on Close does nothing, unless it's late or 
   expect scene(tab) == outcome
 }
 
-test "a double click on Close doesn't call the jury or speak, however long it's held" {
-  set_time_limit(120s)
-  tab = open_court()
-  tab.resize(1280, 720)
+// Anywhere else, the focus would give the next Space to some other control.
+const focus_at_rest = "main:focus, .night[aria-current=true]:focus"
+
+fn Hand.press_in_vain(self, tab: BrowserTab, spot: Spot, gap: Duration, time: Duration) {
+  before = scene(tab)
+  wait(gap)
+  @press(tab, spot, time: time)
+  expect scene(tab) == before and tab.count(css(focus_at_rest)) == 1
+}
+
+test "double presses on the night's number and on Close leave a charge or a speech as it was" {
+  set_time_limit(240s)
+  (width, height, hand, gap, time) = each(
+    (1280, 720, Hand.mouse, 100ms, 100ms),
+    (1280, 720, Hand.mouse, 100ms, 2s),
+    (390, 664, Hand.finger, 600ms, 0ms),
+  )
+  tab = if hand == :finger { open_touch_screen(width, height) } else { open_court() }
+  tab.resize(width, height)
   for is_pleading in [false, true] {
     if is_pleading { begin_speech(tab) }
     before = scene(tab)
-    for time in [100ms, 2s] {
-      _ = Hand.mouse.press_later(tab, ".tonight")
-      close = Hand.mouse.press_later(tab, ".close")
-      wait(100ms)
-      Hand.mouse.press(tab, close, time: time)
-      expect scene(tab) == before
+    for (control, after) in [(".tonight", "{before}, Thirty Nights"), (".close", before)] {
+      hand.press_in_vain(tab, hand.press_later(tab, control), gap, time)
+      expect scene(tab) == after
     }
 
     outlast_double_press()
   }
 
-  expect scene(tab) == "Night 1, I, 18.0s, Hold to speak"
-}
-
-test "a slow double tap on the night's number leaves the calendar open, and the speech as it was" {
-  set_time_limit(120s)
-  tab = open_touch_screen(390, 664)
-  begin_speech(tab)
-  spot = Hand.finger.press_later(tab, ".tonight")
-  wait(600ms)
-  Hand.finger.press(tab, spot)
-  expect scene(tab) == "Night 1, I, 18.0s, Hold to speak, Thirty Nights"
-  _ = Hand.finger.press_later(tab, ".close")
   expect scene(tab) == "Night 1, I, 18.0s, Hold to speak"
 }
 
@@ -155,9 +145,7 @@ test "a slow double tap on a night leaves its first charge up" {
   tab = open_touch_screen(width, height)
   for night in 2..=4 {
     _ = Hand.finger.press_later(tab, ".tonight")
-    spot = Hand.finger.press_later(tab, "#night-{night}")
-    wait(600ms)
-    Hand.finger.press(tab, spot)
+    Hand.finger.press_in_vain(tab, Hand.finger.press_later(tab, "#night-{night}"), 600ms, 0ms)
     expect scene(tab) == "Night {night}, I, The Sacred Figs, 20.0s, Call the jury"
   }
 }
@@ -165,9 +153,6 @@ test "a slow double tap on a night leaves its first charge up" {
 fn away_from(spot: Spot, pixels: F64, angle: F64) -> Spot {
   (spot.0 + pixels * angle.cos(), spot.1 + pixels * angle.sin())
 }
-
-// Anywhere else, the focus would give the next Space to some other control.
-const focus_at_rest = "main:focus, .night[aria-current=true]:focus"
 
 test "whatever press opens or closes the calendar, a second one soon and near does nothing" {
   set_time_limit(300s)
@@ -181,11 +166,8 @@ test "whatever press opens or closes the calendar, a second one soon and near do
     for control in [".tonight", way_out] {
       first = hand.press_later(tab, control)
       (x, y) = away_from(first, 39.0 * chance.float(), 6.3 * chance.float())
-      before = scene(tab)
-      wait(1ms * (500 + chance.below(250)))
       second = (x.clamp(1.0, F64(width - 1)), y.clamp(1.0, F64(height - 1)))
-      hand.press(tab, second, time: 200ms * chance.below(7))
-      expect scene(tab) == before and tab.count(css(focus_at_rest)) == 1
+      hand.press_in_vain(tab, second, 1ms * (500 + chance.below(250)), 200ms * chance.below(7))
     }
   }
 }

@@ -1,7 +1,7 @@
 // A press works only what it went down on, whatever comes to be under it.
 import random
 import test_tabs { BrowserTab, css, wait }
-import ./hands { Hand, middle }
+import ./hands { Hand, Spot, middle }
 import ./playing {
   call_jury, choose_trial, open_court, open_touch_screen, outlast_double_press, scene, trial_button,
   win,
@@ -16,25 +16,30 @@ fn scroll_down(tab: BrowserTab, pixels: F64) {
   wait(1s)
 }
 
-test "on a scrolled phone, a tap on the picture calls the jury and does nothing else" {
-  set_time_limit(120s)
-  tab = open_touch_screen(390, 664)
-  for spot in [(195.0, 78.0), (250.0, 120.0), (80.0, 120.0), (335.0, 120.0)] {
-    for time in [30ms, 90ms, 250ms] {
-      scroll_down(tab, 1000.0)
-      expect tab.bounding_box(css("canvas")).y < 0.0
-      Hand.finger.press(tab, spot, time: time)
-      expect scene(tab) == "Night 1, I, 20.0s, Hold to speak"
-      outlast_double_press()
-      choose_trial(tab, :figs)
-    }
-  }
+// This puts the charge up again afterward.
+fn Hand.call_jury_at(self, tab: BrowserTab, spot: Spot, time: Duration) {
+  @press(tab, spot, time: time)
+  expect scene(tab) == "Night 1, I, 20.0s, Hold to speak"
+  outlast_double_press()
+  choose_trial(tab, :figs)
 }
 
 test "however the page is scrolled, any spot of the picture calls the jury and does nothing else" {
   set_time_limit(240s)
-  (width, height) = each((320, 568), (375, 553), (412, 780))
+  (width, height) = each((320, 568), (375, 553), (390, 664), (412, 780))
   tab = open_touch_screen(width, height)
+
+  // In this window, a control comes under each of these spots as the page springs back.
+  if width == 390 {
+    for spot in [(195.0, 78.0), (250.0, 120.0), (80.0, 120.0), (335.0, 120.0)] {
+      for time in [30ms, 90ms, 250ms] {
+        scroll_down(tab, 1000.0)
+        expect tab.bounding_box(css("canvas")).y < 0.0
+        Hand.finger.call_jury_at(tab, spot, time)
+      }
+    }
+  }
+
   var chance = random.new(width)
   for _ in 0..12 {
     scroll_down(tab, 300.0 * chance.float())
@@ -43,10 +48,7 @@ test "however the page is scrolled, any spot of the picture calls the jury and d
     x = picture.x + picture.width * chance.float()
     y = top + (picture.y + picture.height - top) * chance.float()
     hand = if chance.below(4) == 0 { Hand.mouse } else { Hand.finger }
-    hand.press(tab, (x, y), time: 100ms * chance.below(10))
-    expect scene(tab) == "Night 1, I, 20.0s, Hold to speak"
-    outlast_double_press()
-    choose_trial(tab, :figs)
+    hand.call_jury_at(tab, (x, y), 100ms * chance.below(10))
   }
 }
 
