@@ -1,56 +1,11 @@
-import test_tabs { BrowserTab, TestColor, css, open_tab, role, wait }
+import test_tabs { BrowserTab, TestColor, css, role, wait }
 import ./hands { Hand, spot_in }
 import ./playing {
   begin_speech, call_jury, choose_night, choose_trial, figures, open_calendar, open_court,
   outlast_double_press, reload_with, water, whereabouts,
 }
-import ./trials { Trial }
 
 with test_tabs
-
-test "Lysias's votes don't count on a later night, whose jury is the same on any visit" {
-  set_time_limit(240s)
-  tab = open_court()
-  tab.set_frame_rate(4)
-  choose_night(tab, 23)
-  choose_trial(tab, :living)
-  tab.click("Show me")
-  while not tab.is_visible(css(".board")) { wait(5s) }
-  expect tab.is_visible("9 for Lysias, 0 against")
-  open_calendar(tab)
-  expect tab.is_visible("Night 23, 0 won, 0 of 43, not yet won")
-  tab.click("Close")
-  outlast_double_press()
-  tab.click("Plead it yourself")
-  catches = catches_of_one_hold(tab)
-  expect catches.size >= 5 and whereabouts(tab) == "Night 23, VII"
-  tab.close()
-
-  other = open_tab("/", browser: "other")
-  other.set_frame_rate(4)
-  for night in [5, 30, 23] {
-    choose_night(other, night)
-    outlast_double_press()
-  }
-
-  choose_trial(other, :living)
-  other.click("Start over")
-  expect catches_of_one_hold(other) == catches
-
-  // That's what the bare rules give for this night's jury.
-  var hearing = Trial(23, :living).open()
-  while not hearing.is_over() { hearing.tick(true) }
-  for seat, shade in hearing.jury {
-    caught = hearing.cups[seat]
-    expect catches.has("{shade.trade.title()} {caught} of 105") == (caught < 105)
-  }
-}
-
-fn catches_of_one_hold(tab: BrowserTab) -> List<Text> {
-  tab.key_down("space")
-  wait(26s)
-  tab.texts(css(".lost li"))
-}
 
 test "a night with all 43 votes has a star" {
   tab = open_court()
@@ -59,7 +14,7 @@ test "a night with all 43 votes has a star" {
   expect tab.texts(css(".night.unanimous > *")) == ["1", "7 won", "43 of 43"]
 }
 
-test "a night can be chosen from the keyboard, and then the space bar is the one button again" {
+test "a night can be chosen from the keyboard, and then the space bar calls the jury" {
   key = each("space", "enter")
   tab = open_court()
   tab.press_in("Night 1", key)
@@ -92,6 +47,18 @@ test "every night can be seen and tapped, on a small phone either way up" {
   }
 }
 
+type WayBack = escape | close | outside | space | enter | click_night | tap_night
+
+fn WayBack.go(self, tab: BrowserTab) {
+  match self {
+    :escape | :space | :enter => tab.press(@name)
+    :close => tab.click("Close")
+    :outside => Hand.mouse.press(tab, spot_in(tab, "dialog", -100.0, 200.0))
+    :click_night => tab.click(css(".night[aria-current=true]"))
+    :tap_night => tab.tap(css(".night[aria-current=true]"))
+  }
+}
+
 // These cross the jar, the stream and the cups.
 fn glimpse(tab: BrowserTab) -> List<TestColor> {
   spots = List.filled_by(20, i => (100 + 45 * i, 398)) + [(1000, 260), (1165, 160)]
@@ -100,7 +67,7 @@ fn glimpse(tab: BrowserTab) -> List<TestColor> {
 
 test "the calendar stops a speech where it is, and closing it carries on with the button let go" {
   set_time_limit(120s)
-  (key, is_escape) = each(("space", false), ("enter", true))
+  (key, way_back) = each(("space", WayBack.close), ("enter", WayBack.escape))
   tab = open_court()
   choose_trial(tab, :stump)
   call_jury(tab)
@@ -114,7 +81,7 @@ test "the calendar stops a speech where it is, and closing it carries on with th
   wait(10s)
   tab.key_up(key)
   expect tab.is_visible(role(:dialog))
-  if is_escape { tab.press("escape") } else { tab.click("Close") }
+  way_back.go(tab)
   expect figures(tab) == ["0", "2", "3", "16.0s"] and glimpse(tab) == picture
 
   wait(2s)
@@ -136,21 +103,6 @@ test "a key that's held right through the calendar speaks no more until it's pre
   expect water(tab) == "19.0s"
 }
 
-test "Lysias waits for the calendar too" {
-  set_time_limit(120s)
-  tab = open_court()
-  tab.set_frame_rate(4)
-  tab.click("Show me")
-  wait(4s)
-  before = figures(tab)
-  open_calendar(tab)
-  wait(10s)
-  tab.click("Close")
-  expect figures(tab) == before
-  wait(40s)
-  expect tab.is_visible("5 for Lysias, 0 against")
-}
-
 test "a key or a click that closes the calendar doesn't call the jury" {
   tab = open_court()
   open_calendar(tab)
@@ -163,12 +115,12 @@ test "a key or a click that closes the calendar doesn't call the jury" {
 
 test "choosing the night that I'm in only closes the calendar, and another night is put up" {
   set_time_limit(120s)
-  way = each("space", "enter", "click")
+  way_back = each(WayBack.space, WayBack.enter, WayBack.click_night)
   tab = open_court()
   begin_speech(tab)
   picture = glimpse(tab)
   open_calendar(tab)
-  if way == "click" { tab.click(css("#night-1")) } else { tab.press(way) }
+  way_back.go(tab)
   expect tab.texts(css("h2, .water, #button")) == ["18.0s", "Hold to speak"]
   expect glimpse(tab) == picture
 
@@ -182,33 +134,23 @@ test "choosing the night that I'm in only closes the calendar, and another night
   expect whereabouts(tab) == "Night 2, I" and tab.is_visible("Call the jury")
 }
 
-test "Lysias pleads on when his night is chosen, but at his verdict that puts up a charge" {
+test "Lysias waits for the calendar, and only at his verdict does choosing his night put up a charge" {
   set_time_limit(120s)
+  (stay, way_back) = each((10s, WayBack.close), (0s, WayBack.space))
   tab = open_court()
   tab.set_frame_rate(4)
   tab.click("Show me")
   wait(4s)
   before = figures(tab)
   open_calendar(tab)
-  tab.press("space")
+  wait(stay)
+  way_back.go(tab)
   expect figures(tab) == before and tab.has_text(css(".caption"), "You can take the cord")
   wait(40s)
   expect tab.is_visible("5 for Lysias, 0 against")
 
   choose_night(tab, 1)
   expect tab.texts(css("h2, #button")) == ["The Sacred Figs", "Call the jury"]
-}
-
-type WayBack = escape | close | outside | space | enter | click_night | tap_night
-
-fn WayBack.go(self, tab: BrowserTab) {
-  match self {
-    :escape | :space | :enter => tab.press(@name)
-    :close => tab.click("Close")
-    :outside => Hand.mouse.press(tab, spot_in(tab, "dialog", -100.0, 200.0))
-    :click_night => tab.click(css(".night[aria-current=true]"))
-    :tap_night => tab.tap(css(".night[aria-current=true]"))
-  }
 }
 
 // A summons and a count last two seconds, so there's a visit in each.

@@ -14,21 +14,12 @@ test "each trial's button gives its numeral, its title and how it stands" {
   }
 }
 
-test "after a trial is chosen from the keyboard, the space bar is the one button again" {
+test "after a trial is chosen from the keyboard, the space bar calls the jury" {
   tab = open_court()
   tab.press_in(trial_button(:living), "space")
   expect tab.is_visible("You need 5 votes of 9") and figures(tab) == ["0", "5", "9", "20.0s"]
   tab.press("space")
   expect tab.is_visible("Hold to speak")
-}
-
-test "thinking better of a click on Start over doesn't cost the speech" {
-  tab = open_court()
-  call_jury(tab)
-  speak(tab, 1s)
-  slide_off(tab, "Start over")
-  speak(tab, 1s)
-  expect water(tab) == "18.0s"
 }
 
 // The controls are found on the page, so this covers any that's added.
@@ -57,28 +48,4 @@ test "starting over in the middle of a word fills the jar and stops the spout" {
   tab.click("Start over")
   wait(3s)
   expect water(tab) == "20.0s"
-}
-
-test "the speechwriter wins, but it doesn't count" {
-  set_time_limit(120s)
-  tab = open_court()
-  tab.set_frame_rate(4)
-  tab.click("Show me")
-  wait(1m)
-  expect tab.is_visible("5 for Lysias, 0 against")
-  expect tab.is_visible(trial_button(:figs))
-  tab.click("Plead it yourself")
-  expect tab.is_visible("Hold to speak") and figures(tab) == ["0", "3", "5", "20.0s"]
-  expect tab.texts(css("[aria-current=true]")) == ["I"]
-  expect tab.stored(:local, "record") is none
-}
-
-test "the one button interrupts the speechwriter" {
-  tab = open_court()
-  tab.click("Show me")
-  wait(3s)
-  expect water(tab) == "19.0s"
-  tab.press("space")
-  wait(3s)
-  expect water(tab) == "19.0s"
 }

@@ -1,12 +1,71 @@
-// Taking the cord from Lysias, on the page.
-import test_tabs { BrowserTab, css, wait }
+// Watching Lysias, and taking the cord from him, on the page.
+import test_tabs { BrowserTab, css, open_tab, wait }
 import ./hands { Hand, middle }
 import ./playing {
   choose_night, choose_trial, figures, has_saved, open_calendar, open_court, outlast_double_press,
-  water,
+  trial_button, water, whereabouts,
 }
+import ./trials { Trial }
 
 with test_tabs
+
+test "Lysias wins, but it doesn't count" {
+  set_time_limit(120s)
+  tab = open_court()
+  tab.set_frame_rate(4)
+  tab.click("Show me")
+  wait(1m)
+  expect tab.is_visible("5 for Lysias, 0 against")
+  expect tab.is_visible(trial_button(:figs))
+  tab.click("Plead it yourself")
+  expect tab.is_visible("Hold to speak") and figures(tab) == ["0", "3", "5", "20.0s"]
+  expect tab.texts(css("[aria-current=true]")) == ["I"]
+  expect tab.stored(:local, "record") is none
+}
+
+test "Lysias's votes don't count on a later night, whose jury is the same on any visit" {
+  set_time_limit(240s)
+  tab = open_court()
+  tab.set_frame_rate(4)
+  choose_night(tab, 23)
+  choose_trial(tab, :living)
+  tab.click("Show me")
+  while not tab.is_visible(css(".board")) { wait(5s) }
+  expect tab.is_visible("9 for Lysias, 0 against")
+  open_calendar(tab)
+  expect tab.is_visible("Night 23, 0 won, 0 of 43, not yet won")
+  tab.click("Close")
+  outlast_double_press()
+  tab.click("Plead it yourself")
+  catches = catches_of_one_hold(tab)
+  expect catches.size >= 5 and whereabouts(tab) == "Night 23, VII"
+  tab.close()
+
+  other = open_tab("/", browser: "other")
+  other.set_frame_rate(4)
+  for night in [5, 30, 23] {
+    choose_night(other, night)
+    outlast_double_press()
+  }
+
+  choose_trial(other, :living)
+  other.click("Start over")
+  expect catches_of_one_hold(other) == catches
+
+  // That's what the bare rules give for this night's jury.
+  var hearing = Trial(23, :living).open()
+  while not hearing.is_over() { hearing.tick(true) }
+  for seat, shade in hearing.jury {
+    caught = hearing.cups[seat]
+    expect catches.has("{shade.trade.title()} {caught} of 105") == (caught < 105)
+  }
+}
+
+fn catches_of_one_hold(tab: BrowserTab) -> List<Text> {
+  tab.key_down("space")
+  wait(26s)
+  tab.texts(css(".lost li"))
+}
 
 // Lysias begins to plead two seconds after this.
 fn show_the_stump() -> BrowserTab {
@@ -41,21 +100,28 @@ test "taking the cord stops the spout where it is, and the rest of the speech is
 
 test "the key that takes the cord never speaks, his drops come down, and the picture then speaks" {
   set_time_limit(120s)
-  key = each("space", "enter")
+  (trial, frame_rate, key, repeats, pause) = each(
+    (Trial(23, :living), 4, "space", 10, 0s),
+    (Trial(23, :living), 4, "enter", 10, 0s),
+    (Trial(1, :figs), 10, "space", 0, 3s),
+  )
   tab = open_court()
-  tab.set_frame_rate(4)
-  choose_night(tab, 23)
-  choose_trial(tab, :living)
+  tab.set_frame_rate(frame_rate)
+  choose_night(tab, trial.night)
+  choose_trial(tab, trial.charge)
   tab.click("Show me")
   wait(3s)
+  expect water(tab) == "19.0s"
   tab.key_down(key)
-  for _ in 0..10 {
+  for _ in 0..repeats {
     wait(500ms)
     tab.key_repeat(key)
     expect water(tab) == "19.0s"
   }
 
   tab.key_up(key)
+  wait(pause)
+  expect water(tab) == "19.0s"
   Hand.mouse.press(tab, middle(tab, "canvas"), time: 500ms)
   wait(1s)
   expect water(tab) == "18.5s"
