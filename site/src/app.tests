@@ -1,26 +1,8 @@
+// The page as a whole: how it fits each window, and that nothing breaks it.
 import test_tabs { BoundingBox, BrowserTab, css, role, wait }
 import ./playing { call_jury, open_court, reload_with }
 
 with test_tabs
-
-test "the picture and the button fit on the screen together" {
-  (width, height) = each((390, 780), (844, 390), (820, 1180), (1366, 650))
-  tab = open_court()
-  tab.resize(width, height)
-  expect not tab.overflows_horizontally(css("html"))
-  call_jury(tab)
-  for target in [css("canvas"), css("#button")] {
-    box = tab.bounding_box(target)
-    expect box.y >= 0.0 and box.y + box.height <= F64(height)
-  }
-}
-
-test "on an upright phone with its browser's bars, the button shows under the charge" {
-  tab = open_court()
-  tab.resize(390, 664)
-  button = tab.bounding_box(css("#button"))
-  expect button.y + button.height <= 664.0
-}
 
 test "on the smallest upright phone, the charge's cupful shows above the button" {
   tab = open_court()
@@ -29,25 +11,12 @@ test "on the smallest upright phone, the charge's cupful shows above the button"
   expect cupful.y + cupful.height <= tab.bounding_box(css("#button")).y
 }
 
-test "on a small phone that's on its side, the instructions aren't cut off" {
-  tab = open_court()
-  tab.resize(667, 375)
-  call_jury(tab)
-  expect not tab.bounding_box(css(".caption")).overlaps(tab.bounding_box(css("canvas")))
-}
-
-test "in a window of 600 by 360, the title isn't a smudge" {
-  tab = open_court()
-  tab.resize(600, 360)
-  expect not is_title_a_smudge(tab)
-}
-
 test "in any window the title can be read or isn't drawn, and it's drawn where there's room" {
   set_time_limit(240s)
   tab = open_court()
   var smudged = List<(Int, Int)>()
   for width in 120..=1280 by 20 {
-    for height in [320, 609, 900] {
+    for height in [320, 360, 609, 900] {
       tab.resize(width, height)
       if is_title_a_smudge(tab) { smudged.push((width, height)) }
       if 320 <= width <= 560 or width >= 840 { expect tab.is_visible(css("h1 svg")) }
@@ -74,6 +43,11 @@ test "the night's number and the rest of the docket show in any window, clear of
 // These are the sizes of phones and laptops, and those on each side of the style sheet's breaks.
 const widths = [320, 390, 568, 667, 768, 769, 896, 897, 992, 993, 1280]
 const heights = [320, 375, 568, 608, 609, 664, 900, 1180]
+const pairs = widths.flat_map(width => heights.map(height => (width, height)))
+const other_devices: List<(Int, Int)> = [(390, 780), (844, 390), (820, 1180), (1366, 650)]
+const windows = pairs.filter(((width, height)) => max(width, height) >= 568) + other_devices
+
+expect windows.size == 88
 
 test "at every point of a trial, all that's needed to play shows in any window" {
   set_time_limit(240s)
@@ -96,18 +70,13 @@ test "at every point of a trial, all that's needed to play shows in any window" 
 // The caption isn't needed while a board is up, and may be scrolled away under it.
 const needed_to_play = "canvas, #button, main:not(:has(.board)) .caption"
 
-// The windows in which any of these parts is cut off or covered.
+// The windows in which any of these parts is cut off or covered, or the page is too wide.
 pub fn misfits(tab: BrowserTab, parts: Str = needed_to_play) -> List<(Int, Int)> {
-  var found = List<(Int, Int)>()
-  for width in widths {
-    for height in heights.filter(height => max(width, height) >= 568) {
-      tab.resize(width, height)
-      boxes = tab.bounding_boxes(css(parts))
-      if not fit(boxes, F64(width), F64(height)) { found.push((width, height)) }
-    }
-  }
-
-  found
+  windows.filter(((width, height)) => {
+    tab.resize(width, height)
+    boxes = tab.bounding_boxes(css(parts))
+    not fit(boxes, F64(width), F64(height)) or tab.overflows_horizontally(css("html"))
+  })
 }
 
 fn fit(boxes: [BoundingBox], width: F64, height: F64) -> Bool {
