@@ -11,6 +11,8 @@ import tempfile
 import threading
 import time
 
+SPACE = {"key": " ", "code": "Space", "text": " ", "windowsVirtualKeyCode": 32}
+
 
 class Tab:
     """A tab that's driven by the DevTools protocol, over the browser's pipes."""
@@ -54,6 +56,17 @@ class Tab:
           const request = requestAnimationFrame, now = performance.now()
           requestAnimationFrame = draw => request(() => draw(now))
         }""")
+
+    def click(self, selector):
+        box = self.run(f"document.querySelector('{selector}').getBoundingClientRect().toJSON()")
+        for kind in ["mousePressed", "mouseReleased"]:
+            self.call("Input.dispatchMouseEvent", type=kind, button="left", clickCount=1,
+                      x=box["x"] + box["width"] / 2, y=box["y"] + box["height"] / 2)
+        self.wait_for_frames(3)
+
+    def water(self):
+        """The seconds of speech that are left."""
+        return self.run("parseFloat(document.querySelector('.water').textContent)")
 
     def call_jury(self):
         # The page is drawn before its code has started, so the first clicks may not be heard.

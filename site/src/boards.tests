@@ -1,6 +1,9 @@
 import test_tabs { css, wait }
 import ./charges { Charge }
-import ./playing { call_jury, choose_night, choose_trial, figures, open_court, whereabouts, win }
+import ./playing {
+  call_jury, choose_night, choose_trial, figures, open_court, outlast_double_press, speak,
+  whereabouts, win,
+}
 import ./trials { Trial }
 
 with test_tabs
@@ -38,6 +41,21 @@ test "the charge gives the cupful, and the verdict says what each lost juror cau
   expect tab.texts(css("h2")) == ["Guilty"] and tab.is_visible("1 for you, 2 against")
   expect tab.texts(css(".lost li")) == ["Smith 190 of 210", "Fisher 17 of 210"]
   expect tab.is_visible("Of 1,200 drops, 417 in cups and 783 on the floor")
+}
+
+test "a late unbroken hold can be lucky, and a bare majority marks the trial but earns no star" {
+  set_time_limit(120s)
+  tab = open_court()
+  choose_night(tab, 26)
+  outlast_double_press()
+  call_jury(tab)
+  wait(10.5s)
+  speak(tab, 24s)
+  expect tab.texts(css("h2, #button")) == ["Acquitted", "Next charge"]
+  expect tab.is_visible("3 for you, 2 against")
+  expect tab.texts(css(".lost li")) == ["Potter 35 of 90", "Baker 0 of 90"]
+  expect tab.is_visible("Of 1,200 drops, 305 in cups and 895 on the floor")
+  expect tab.texts(css(".trial.acquitted")) == ["I"] and tab.count(css(".trial.unanimous")) == 0
 }
 
 test "a verdict that names all nine jurors stays inside the picture" {

@@ -2,7 +2,7 @@ import test_tabs { BrowserTab, TestColor, css, role, wait }
 import ./hands { Hand, spot_in }
 import ./playing {
   begin_speech, call_jury, choose_night, choose_trial, figures, open_calendar, open_court,
-  outlast_double_press, reload_with, water, whereabouts,
+  outlast_double_press, reload_with, scene, water, whereabouts,
 }
 
 with test_tabs
@@ -24,6 +24,19 @@ test "a night can be chosen from the keyboard, and then the space bar calls the 
   outlast_double_press()
   tab.press("space")
   expect tab.is_visible("Hold to speak") and not tab.is_visible(role(:dialog))
+}
+
+test "End and Home go to the last night and the first, and Right goes round" {
+  tab = open_court()
+  open_calendar(tab)
+  for key in ["end", "enter"] { tab.press(key) }
+  expect scene(tab) == "Night 30, I, The Sacred Figs, 20.0s, Call the jury"
+  outlast_double_press()
+  open_calendar(tab)
+  for (key, night) in [("right", 1), ("right", 2), ("right", 3), ("home", 1)] {
+    tab.press(key)
+    expect tab.is_focused(css("#night-{night}"))
+  }
 }
 
 test "every night can be seen and tapped, on a small phone either way up" {

@@ -1,6 +1,8 @@
 import test_tabs { css, role, wait }
 import ./hands { slide_off }
-import ./playing { call_jury, figures, open_court, speak, trial_button, water }
+import ./playing {
+  call_jury, choose_trial, figures, has_saved, open_court, scene, speak, trial_button, water,
+}
 
 with test_tabs
 
@@ -20,6 +22,18 @@ test "after a trial is chosen from the keyboard, the space bar calls the jury" {
   expect tab.is_visible("You need 5 votes of 9") and figures(tab) == ["0", "5", "9", "20.0s"]
   tab.press("space")
   expect tab.is_visible("Hold to speak")
+}
+
+test "the numeral of the trial that I'm in puts its charge up again, and my vote stays saved" {
+  tab = open_court()
+  call_jury(tab)
+  speak(tab, 4s)
+  expect figures(tab)[0] == "1" and water(tab) == "16.0s"
+  choose_trial(tab, :figs)
+  expect scene(tab) == "Night 1, I, The Sacred Figs, 20.0s, Call the jury"
+  expect figures(tab)[0] == "0" and has_saved(tab, `"figs":1`)
+  tab.press("space")
+  expect scene(tab) == "Night 1, I, 20.0s, Hold to speak"
 }
 
 // The controls are found on the page, so this covers any that's added.

@@ -3,7 +3,7 @@ import random
 import test_tabs { BrowserTab, css, role, wait }
 import ./hands { Hand, Spot, middle }
 import ./playing {
-  begin_speech, call_jury, choose_trial, is_pressed, open_court, open_touch_screen,
+  begin_speech, call_jury, choose_trial, is_pressed, open_calendar, open_court, open_touch_screen,
   outlast_double_press, scene, speak, whereabouts, win,
 }
 import ./trials { Trial }
@@ -55,6 +55,23 @@ test "no press takes a charge down until three quarters of a second after it's p
   wait(10ms)
   last.go(tab)
   expect tab.texts(css("h2, #button")) == ["Hold to speak"]
+}
+
+test "at a charge, Space chooses the night again, and the next Space has to wait" {
+  tab = open_court()
+  tab.resize(1280, 720)
+  choose_trial(tab, :noses)
+  expect tab.texts(css(".board > p"))[0] == "Trial IV · Athens, after dark"
+  expect tab.texts(css(".caption")) == ["Press Space, or the red button."]
+  open_calendar(tab)
+  for _ in 0..2 {
+    tab.press("space")
+    expect scene(tab) == "Night 1, I, The Sacred Figs, 20.0s, Call the jury"
+    wait(500ms)
+  }
+
+  tab.press("space")
+  expect scene(tab) == "Night 1, I, 20.0s, Hold to speak"
 }
 
 // Presses a control once the last press is well over, and returns where that was.

@@ -5,7 +5,7 @@ import ./charges { Charge }
 import ./hands { Hand, middle }
 import ./playing {
   call_jury, choose_night, choose_trial, figures, has_saved, open_calendar, open_court,
-  open_touch_screen, plead, reload_with, trial_button, water, whereabouts, win,
+  open_touch_screen, plead, reload_with, speak, trial_button, water, whereabouts, win,
 }
 import ./trials { Trial }
 
@@ -20,6 +20,18 @@ test "a win is kept, and the next visit opens at the next trial" {
   expect tab.is_visible(trial_button(:figs, standing: "remembered by all"))
   expect tab.is_visible(trial_button(:rooster))
   expect tab.texts(css(".trial.unanimous")) == ["I"]
+}
+
+test "losing a trial that's been won keeps its votes and its mark" {
+  set_time_limit(120s)
+  tab = open_court()
+  reload_with(tab, `"figs":4`)
+  tab.click(trial_button(:figs, standing: "acquitted"))
+  call_jury(tab)
+  speak(tab, 24s)
+  expect tab.texts(css("h2, #button")) == ["Guilty", "Plead again"]
+  expect tab.is_visible("2 for you, 3 against")
+  expect has_saved(tab, `"figs":4`) and tab.texts(css(".trial.acquitted")) == ["I"]
 }
 
 test "each vote is saved as it's won, and two tabs that plead at once both keep theirs" {
@@ -120,6 +132,29 @@ test "with storage full the red button still speaks, and the verdict says that v
   expect tab.is_visible("Guilty") and tab.is_visible(votes_notice) == is_full
   tab.tap("Plead again")
   expect tab.is_visible("Hold to speak")
+}
+
+test "a vote that couldn't be saved still counts, and the next save that works keeps it" {
+  set_time_limit(120s)
+  tab = open_court()
+  tab.set_storage_full(true)
+  choose_trial(tab, :stump)
+  call_jury(tab)
+  speak(tab, 24s)
+  expect tab.is_visible("1 for you, 2 against") and tab.is_visible(votes_notice)
+  open_calendar(tab)
+  expect tab.is_visible("Night 1, 0 won, 1 of 43, not yet won")
+  tab.press("escape")
+
+  tab.set_storage_full(false)
+  choose_trial(tab, :figs)
+  call_jury(tab)
+  speak(tab, 24s)
+  expect tab.is_visible("Guilty") and not tab.is_visible(votes_notice)
+  tab.reload()
+  open_calendar(tab)
+  expect tab.is_visible("Night 1, 0 won, 3 of 43, not yet won")
+  expect has_saved(tab, `"stump":1,"figs":2`)
 }
 
 // These are Stet's own notices, and the game's.
