@@ -4,19 +4,21 @@ import ./button { TheButton }
 import ./calendar { Calendar }
 import ./court
 import ./docket { Docket }
+import ./frame_clock  // Its task starts with the page.
 import ./lettering { Lettering }
 import ./presses
+import ./saves
 import ./sound
 import ./stage { PostBanner, Stage }
 import ./tally { Tally }
 import ./transcript { Caption }
 
 // "Show me" never changes the record: only the player's votes are saved, and only in one place.
-claim before court.save_votes(heard, votes) {
+claim before saves.save_votes(heard, votes) {
   heard.speaker == :player and votes == heard.player_votes() and votes > 0
 }
 
-claim never uses Storage.set except [court.save_votes, sound.toggle]
+claim never uses Storage.set except [saves.save_votes, sound.toggle]
 
 // Stet's own notice of a failed save would lie over the red button or the figures.
 claim before storage.slot(shows_notice: is_shown) { not is_shown }

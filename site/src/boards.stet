@@ -3,6 +3,7 @@ import ./court
 import ./hearing { majority_of }
 import ./jar { jarful }
 import ./lettering { Lettering }
+import ./saves
 import ./sound
 import ./transcript { Transcript }
 
@@ -63,7 +64,7 @@ pub view VerdictBoard() {
 
 // This waits for a board, since in a speech a small window has no room to spare.
 view FailedSaves() {
-  if court.is_record_unsaved {
+  if saves.has_failed {
     <p class="unsaved">"Your votes can't be saved on this device."</p>
   }
 

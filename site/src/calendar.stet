@@ -5,6 +5,7 @@ import widgets/list_keys
 import ./court
 import ./lettering { Lettering }
 import ./record { votes_in_a_night }
+import ./saves
 import ./trials { Night, last_night }
 
 pub view Calendar() {
@@ -37,9 +38,9 @@ fn move_focus(event: KeyEvent, from: Night) {
 }
 
 view NightButton(night: Night) {
-  live won = court.record.trials_won(night)
-  live votes = court.record.votes(night)
-  live standing = court.record.night_standing(night)
+  live won = saves.record.trials_won(night)
+  live votes = saves.record.votes(night)
+  live standing = saves.record.night_standing(night)
 
   <button
     id="night-{night}"

@@ -1,17 +1,10 @@
 // The page's state: which trial is being heard, and whether the button is held.
-import storage
-import ./jar { ticks_per_second }
 import ./notes { notes_for }
 import ./presses { longest_double_press }
-import ./record { Record }
+import ./saves
 import ./sitting { Sitting, Speaker }
 import ./sound
 import ./trials { Night, Trial }
-
-const tick_ms = 1000.0 / F64(ticks_per_second)
-
-// A longer gap between frames means that the page was hidden or stuck, and the court waits for it.
-const longest_frame_ms = 260.0
 
 // One of the things that can hold the button. The spout is open until the last of them lets go.
 pub type Grip = key(Text) | pointer(Int)
@@ -26,11 +19,7 @@ pub table Step | label: Str {
   next_night   | "Another night"
 }
 
-live saved = storage.slot("record", Record(), shows_notice: false)
-pub live record = @saved.value
-pub live is_record_unsaved = @saved.has_failed
-
-pub var sitting = Sitting(@record.opening())
+pub var sitting = Sitting(saves.record.opening())
 var grips = Set<Grip>()
 
 // The court stands still while this is true.
@@ -111,7 +100,7 @@ pub fn choose(night: Night) {
   }
 
   is_mid_speech = @phase is :summons | :pleading | :count
-  if night != @trial.night or not is_mid_speech { move_on(@record.first_to_hear(night)) }
+  if night != @trial.night or not is_mid_speech { move_on(saves.record.first_to_hear(night)) }
   close_calendar()
 }
 
@@ -123,35 +112,10 @@ pub fn release(grip: Grip) { _ = @grips.swap_remove(grip) }
 
 pub fn release_all() { @grips.clear() }
 
-task keep_time {
-  run while not @is_calendar_open
-
-  var last_frame = await Window.next_frame()
-
-  // Starting between two ticks keeps a screen of 60 frames a second to one tick in each.
-  var owed_ms = tick_ms / 2.0
-  loop {
-    now = await Window.next_frame()
-    owed_ms += min(now - last_frame, longest_frame_ms)
-    last_frame = now
-    while owed_ms >= tick_ms {
-      owed_ms -= tick_ms
-      tick()
-    }
-  }
-}
-
-// Each vote is saved as it's won, so a majority counts even if the player leaves before the
-// verdict.
-fn tick() {
+// Steps the trial, plays the notes that this step makes, and saves any vote that it wins.
+pub fn tick() {
   votes_before = @sitting.hearing.votes()
   @sitting.tick(@grips.size > 0)
   for note in notes_for(@sitting) { sound.play(note) }
-  if @sitting.hearing.votes() > votes_before {
-    votes = @sitting.player_votes()
-    if votes > 0 { save_votes(@sitting, votes) }
-  }
+  if @sitting.hearing.votes() > votes_before { saves.keep_own_votes(@sitting) }
 }
-
-// The claims in app.stet say who may call this.
-fn save_votes(heard: Sitting, votes: Int) { @saved.change(it => it.add(heard.trial, votes)) }

@@ -2,6 +2,7 @@
 import icons { Icon }
 import ./charges { Charge }
 import ./court
+import ./saves
 import ./sound
 import ./trials { Trial }
 
@@ -43,7 +44,7 @@ fn return_to_court() {
 }
 
 view TrialButton(trial: Trial) {
-  live standing = court.record.standing(trial)
+  live standing = saves.record.standing(trial)
 
   <button
     class="trial {@standing.name}"
