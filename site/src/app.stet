@@ -50,6 +50,6 @@ view Page() {
       <Caption/>
       <TheButton/>
     </footer>
-    if court.is_calendar_open { <Calendar/> }
+    if calendar.is_open { <Calendar/> }
   </main>
 }

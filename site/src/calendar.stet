@@ -4,19 +4,53 @@ import widgets/dialog
 import widgets/list_keys
 import ./court
 import ./lettering { Lettering }
+import ./presses
 import ./record { votes_in_a_night }
 import ./saves
 import ./trials { Night, last_night }
+
+// The court stands still while this is true.
+pub var is_open = false
+
+pub fn open() {
+  @is_open = true
+  presses.ignore_repeats()
+  court.release_all()
+}
+
+// The browser would hand the focus back to the night's button, and Space and Enter with it.
+fn close() {
+  @is_open = false
+  presses.ignore_repeats()
+  Window.focus("court")
+}
+
+fn choose(night: Night) {
+  // Coming back to the same night never costs a speech. Any other choice puts up a charge.
+  claim if night == old court.sitting.trial.night
+      and old court.sitting.phase is not :charge | :verdict {
+    court.put_up_charge never called and court.proceed never called and court.hold never called
+  } else {
+    court.put_up_charge called
+  }
+
+  is_mid_speech = court.phase is :summons | :pleading | :count
+  if night != court.trial.night or not is_mid_speech {
+    court.put_up_guarded_charge(saves.record.first_to_hear(night))
+  }
+
+  close()
+}
 
 pub view Calendar() {
   <dialog.Dialog
     class="board calendar"
     aria-label="Calendar"
-    on.close={court.close_calendar()}
+    on.close={close()}
     on.keydown={ignore_held_button(event)}
   >
     <h2><Lettering text="Thirty Nights"/></h2>
-    <button class="plain close" aria-label="Close" on.click={court.close_calendar()}>
+    <button class="plain close" aria-label="Close" on.click={close()}>
       <Icon name={icons.x}/>
     </button>
     <div class="nights">
@@ -48,7 +82,7 @@ view NightButton(night: Night) {
     aria-label="Night {night}, {@won} won, {@votes} of {votes_in_a_night}, {@standing.label}"
     aria-current={night == court.trial.night}
     autofocus={night == court.trial.night}
-    on.click={court.choose(night)}
+    on.click={choose(night)}
     on.keydown={move_focus(event, night)}
   >
     <strong>{night}</strong>

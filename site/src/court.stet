@@ -1,10 +1,11 @@
-// The page's state: which trial is being heard, and whether the button is held.
+// The trial that's being heard, and what the button does to it.
+import ./calendar
 import ./notes { notes_for }
 import ./presses { longest_double_press }
 import ./saves
 import ./sitting { Sitting, Speaker }
 import ./sound
-import ./trials { Night, Trial }
+import ./trials { Trial }
 
 // One of the things that can hold the button. The spout is open until the last of them lets go.
 pub type Grip = key(Text) | pointer(Int)
@@ -21,9 +22,6 @@ pub table Step | label: Str {
 
 pub var sitting = Sitting(saves.record.opening())
 var grips = Set<Grip>()
-
-// The court stands still while this is true.
-pub var is_calendar_open = false
 
 // When the button or the calendar put this charge up, if one of them did.
 var moved_on_at: MonotonicTime? = none
@@ -46,19 +44,14 @@ pub live step: Step? = match @phase {
 }
 
 pub fn proceed() {
-  if @is_calendar_open { return }
+  if calendar.is_open { return }
   next = @step else return
   match next {
     :summon => if not is_double_press() { @sitting.summon() }
     :take_cord => @sitting.take_cord()
-    :start_afresh | :retry => start_over(:player)
-    :next_trial | :next_night => move_on(@trial.next())
+    :start_afresh | :retry => restart_speech(:player)
+    :next_trial | :next_night => put_up_guarded_charge(@trial.next())
   }
-}
-
-fn move_on(next: Trial) {
-  open(next)
-  @moved_on_at = Clock.monotonic()
 }
 
 // The button that puts a charge up is also the one that takes it down. This goes by the time, since
@@ -67,45 +60,27 @@ fn is_double_press() -> Bool {
   @moved_on_at is some(time) and Clock.monotonic() - time < longest_double_press
 }
 
-pub fn open(chosen: Trial, speaker: Speaker = :player) {
+// Whatever was being heard is thrown away. This is the only way that one sitting replaces another.
+pub fn put_up_charge(chosen: Trial, speaker: Speaker = :player) {
   @sitting = Sitting(chosen, speaker: speaker)
   @moved_on_at = none
   release_all()
 }
 
-pub fn start_over(speaker: Speaker) {
-  open(@trial, speaker: speaker)
+// The second half of a double press won't take this charge down.
+pub fn put_up_guarded_charge(chosen: Trial) {
+  put_up_charge(chosen)
+  @moved_on_at = Clock.monotonic()
+}
+
+// The same trial begins again, and its jury is called without waiting for the charge to be read.
+pub fn restart_speech(speaker: Speaker) {
+  put_up_charge(@trial, speaker: speaker)
   @sitting.summon()
 }
 
-pub fn open_calendar() {
-  @is_calendar_open = true
-  presses.ignore_repeats()
-  release_all()
-}
-
-// The browser would hand the focus back to the night's button, and Space and Enter with it.
-pub fn close_calendar() {
-  @is_calendar_open = false
-  presses.ignore_repeats()
-  Window.focus("court")
-}
-
-pub fn choose(night: Night) {
-  // Coming back to the same night never costs a speech. Any other choice puts up a charge.
-  claim if night == old @sitting.trial.night and old @sitting.phase is not :charge | :verdict {
-    open never called and proceed never called and hold never called
-  } else {
-    open called
-  }
-
-  is_mid_speech = @phase is :summons | :pleading | :count
-  if night != @trial.night or not is_mid_speech { move_on(saves.record.first_to_hear(night)) }
-  close_calendar()
-}
-
 pub fn hold(grip: Grip) {
-  if @can_speak and not @is_calendar_open { _ = @grips.add(grip) }
+  if @can_speak and not calendar.is_open { _ = @grips.add(grip) }
 }
 
 pub fn release(grip: Grip) { _ = @grips.swap_remove(grip) }

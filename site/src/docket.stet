@@ -1,5 +1,6 @@
 // The controls above the picture. None is needed to play through the night.
 import icons { Icon }
+import ./calendar
 import ./charges { Charge }
 import ./court
 import ./saves
@@ -19,13 +20,13 @@ pub view Docket() {
     <nav aria-label="Trials">
       for charge in Charge.all { <TrialButton trial={Trial(court.trial.night, charge)}/> }
     </nav>
-    <button class="ghost tonight" aria-haspopup="dialog" on.click={court.open_calendar()}>
+    <button class="ghost tonight" aria-haspopup="dialog" on.click={calendar.open()}>
       <Icon name={icons.calendar_days}/>"Night {court.trial.night}"
     </button>
-    <button class="ghost" on.click={court.start_over(:player)}>
+    <button class="ghost" on.click={court.restart_speech(:player)}>
       <Icon name={icons.rotate_ccw}/>"Start over"
     </button>
-    <button class="ghost" on.click={court.start_over(:speechwriter)}>
+    <button class="ghost" on.click={court.restart_speech(:speechwriter)}>
       <Icon name={icons.scroll_text}/>"Show me"
     </button>
     <button
@@ -50,7 +51,7 @@ view TrialButton(trial: Trial) {
     class="trial {@standing.name}"
     aria-label="{trial.charge.numeral}, {trial.charge.title}, {@standing.label}"
     aria-current={trial == court.trial}
-    on.click={court.open(trial)}
+    on.click={court.put_up_charge(trial)}
   >
     {trial.charge.numeral}
   </button>

@@ -1,4 +1,5 @@
 // Turns the screen's frames, however fast they come, into the court's sixty ticks a second.
+import ./calendar
 import ./court
 import ./jar { ticks_per_second }
 
@@ -8,7 +9,7 @@ const tick_ms = 1000.0 / F64(ticks_per_second)
 const longest_frame_ms = 260.0
 
 task keep_time {
-  run while not court.is_calendar_open
+  run while not calendar.is_open
 
   var last_frame = await Window.next_frame()
 

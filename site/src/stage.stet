@@ -1,6 +1,7 @@
 // The canvas.
 import browser
 import ./button
+import ./calendar
 import ./court
 import ./last_chance { next_to_be_lost, notice_for }
 import ./paint/layout { height, width }
@@ -31,7 +32,7 @@ fn animate(canvas: HTMLCanvasElement) {
   var last_frame = 0.0, seconds = 0.0
   loop {
     now = await Window.next_frame()
-    if not court.is_calendar_open { seconds += (now - last_frame) / 1000.0 }
+    if not calendar.is_open { seconds += (now - last_frame) / 1000.0 }
     last_frame = now
     pen.set_transform(@sharpness, 0, 0, @sharpness, 0, 0)
     scenery.draw(pen, court.sitting, seconds)
