@@ -3,6 +3,7 @@ import icons { Icon }
 import widgets/dialog
 import widgets/list_keys
 import ./court
+import ./double_press
 import ./lettering { Lettering }
 import ./presses
 import ./record { votes_in_a_night }
@@ -14,15 +15,19 @@ pub var is_open = false
 
 pub fn open() {
   @is_open = true
-  presses.ignore_repeats()
+  guard_clicked_spot()
   court.release_all()
 }
 
 // The browser would hand the focus back to the night's button, and Space and Enter with it.
 fn close() {
   @is_open = false
-  presses.ignore_repeats()
+  guard_clicked_spot()
   Window.focus("court")
+}
+
+fn guard_clicked_spot() {
+  if presses.current_click() is some(contact) { double_press.guard_spot(contact) }
 }
 
 fn choose(night: Night) {

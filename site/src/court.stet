@@ -1,7 +1,7 @@
 // The trial that's being heard, and what the button does to it.
 import ./calendar
+import ./double_press
 import ./notes { notes_for }
-import ./presses { longest_double_press }
 import ./saves
 import ./sitting { Sitting, Speaker }
 import ./sound
@@ -22,9 +22,6 @@ pub table Step | label: Str {
 
 pub var sitting = Sitting(saves.record.opening())
 var grips = Set<Grip>()
-
-// When the button or the calendar put this charge up, if one of them did.
-var moved_on_at: MonotonicTime? = none
 
 pub live trial = @sitting.trial
 pub live phase = @sitting.phase
@@ -47,30 +44,24 @@ pub fn proceed() {
   if calendar.is_open { return }
   next = @step else return
   match next {
-    :summon => if not is_double_press() { @sitting.summon() }
+    :summon => if not double_press.is_charge_guarded() { @sitting.summon() }
     :take_cord => @sitting.take_cord()
     :start_afresh | :retry => restart_speech(:player)
     :next_trial | :next_night => put_up_guarded_charge(@trial.next())
   }
 }
 
-// The button that puts a charge up is also the one that takes it down. This goes by the time, since
-// the browser's count of clicks leaves out keys, and presses on the picture.
-fn is_double_press() -> Bool {
-  @moved_on_at is some(time) and Clock.monotonic() - time < longest_double_press
-}
-
 // Whatever was being heard is thrown away. This is the only way that one sitting replaces another.
 pub fn put_up_charge(chosen: Trial, speaker: Speaker = :player) {
   @sitting = Sitting(chosen, speaker: speaker)
-  @moved_on_at = none
+  double_press.unguard_charge()
   release_all()
 }
 
 // The second half of a double press won't take this charge down.
 pub fn put_up_guarded_charge(chosen: Trial) {
   put_up_charge(chosen)
-  @moved_on_at = Clock.monotonic()
+  double_press.guard_charge()
 }
 
 // The same trial begins again, and its jury is called without waiting for the charge to be read.
