@@ -1,6 +1,6 @@
 // The seven charges, which are the same every night.
 import ./hearing { Cupful }
-import ./juries
+import ./first_juries
 import ./shade { Shade }
 
 pub table Charge | numeral: Str | title: Str          | first_cupful: Cupful {
@@ -12,6 +12,11 @@ pub table Charge | numeral: Str | title: Str          | first_cupful: Cupful {
   moon           | "VI"         | "The Moon Insulted" | 95
   living         | "VII"        | "Being Alive"       | 95
 }
+
+// Each night hears them in the table's order.
+pub const charge_count = Charge.all.size
+pub const first_charge = Charge.all[0]
+pub const last_charge = Charge.all[charge_count - 1]
 
 pub fn Charge.accusation(self) -> Str {
   match self {
@@ -51,12 +56,12 @@ pub fn Charge.sentence(self) -> Str {
 
 pub fn Charge.first_jury(self) -> List<Shade> {
   match self {
-    :figs => juries.figs
-    :rooster => juries.rooster
-    :stump => juries.stump
-    :noses => juries.noses
-    :snoring => juries.snoring
-    :moon => juries.moon
-    :living => juries.living
+    :figs => first_juries.figs
+    :rooster => first_juries.rooster
+    :stump => first_juries.stump
+    :noses => first_juries.noses
+    :snoring => first_juries.snoring
+    :moon => first_juries.moon
+    :living => first_juries.living
   }
 }

@@ -1,5 +1,6 @@
 // The trial that's being heard, and what the button does to it.
 import ./calendar
+import ./charges { last_charge }
 import ./double_press
 import ./notes { notes_for }
 import ./saves
@@ -35,7 +36,7 @@ pub live step: Step? = match @phase {
   _ if @is_watching => :start_afresh
   :charge => :summon
   :verdict if not @is_acquitted => :retry
-  :verdict if @trial.charge == :living => :next_night
+  :verdict if @trial.charge == last_charge => :next_night
   :verdict => :next_trial
   else => none
 }

@@ -1,4 +1,4 @@
-import ./juries { juror }
+import ./first_juries { juror }
 import ./trials { Trial }
 
 // A shade who stands still, with a cup that's up for the first `raised` ticks.

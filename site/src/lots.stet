@@ -1,6 +1,13 @@
 // The lot that draws each jury after the first night's, for trials I to VII. To find one, run
 // `stet eval site/src/lottery.stet 'next_fair_lot(Trial(2, :figs))'`.
-pub const lots = [
+import ./charges { Charge }
+
+// Night 1 has no row, since its juries aren't drawn.
+pub const first_drawn_night = 2
+
+pub fn lot_for(night: Int, charge: Charge) -> Int { lots[night - first_drawn_night][Int(charge)] }
+
+const lots = [
   [42, 1, 92, 5, 0, 10, 33],               // Night 2
   [92, 18, 179, 12, 2, 22, 58],            // Night 3
   [342, 22, 263, 13, 3, 135, 74],          // Night 4

@@ -1,10 +1,9 @@
 // The search for fair lots. Nothing trusts it, since the juries that it finds are proved and
 // tested.
 import ./hearing { Cupful, Hearing, majority_of }
-import ./juries { are_alike, is_seated_in_order, keeps_character, trades_of }
-import ./lots { lots }
+import ./lots { first_drawn_night, lot_for }
 import ./speechwriter { Timing, clumsy_losses, play, timing_for, unbroken_hold, winning_timing }
-import ./trials { Trial }
+import ./trials { Trial, are_alike, is_seated_in_order, keeps_character, trades_of }
 import ./waiting { has_round }
 
 // The first lot after yesterday's that gives a fair jury, unlike any earlier night's.
@@ -12,7 +11,7 @@ fn next_fair_lot(trial: Trial) -> Int {
   Trial { night, charge } = trial
   earlier = List.filled_by(night - 1, i => Trial(i + 1, charge).jury())
   yesterday = winning_timing(Trial(night - 1, charge))
-  var lot = if night == 2 { 0 } else { lots[night - 3][Int(charge)] + 1 }
+  var lot = if night == first_drawn_night { 0 } else { lot_for(night - 1, charge) + 1 }
   loop {
     hearing = Hearing(draw_jury(charge, lot), trial.cupful())
     is_new = not earlier.any(jury => are_alike(jury, hearing.jury))
@@ -71,5 +70,5 @@ test "the search passes each first jury, unless yesterday's timing wins or its c
 test "the search finds the third night's lots from the second's" {
   set_time_limit(120s)
   charge = Charge.all[each(0..Charge.all.size)]
-  expect next_fair_lot(Trial(3, charge)) == lots[1][Int(charge)]
+  expect next_fair_lot(Trial(3, charge)) == lot_for(3, charge)
 }

@@ -1,6 +1,6 @@
 // The best that the player has done in each trial, which the browser keeps.
 import json { Json }
-import ./charges { Charge }
+import ./charges { Charge, first_charge }
 import ./hearing { majority_of }
 import ./trials { Night, Trial, trial_at, trial_count }
 
@@ -71,14 +71,15 @@ pub fn Record.night_standing(self, night: Night) -> Standing {
   }
 }
 
-// The trial that's put up when a night is chosen.
+// The trial that's put up when a night is chosen. The claims here spell out that :figs is the first
+// charge, and that there are seven, so that they don't share a slip with the code.
 pub fn Record.first_to_hear(self, night: Night) -> Trial {
   claim result.night == night and (@is_open(result) or result.charge == :figs)
   claim every charge: Charge {
     if @is_open(Trial(night, charge)) { @is_open(result) and Int(result.charge) <= Int(charge) }
   }
 
-  Trial(night, Charge.all.first_where(charge => @is_open(Trial(night, charge))) else :figs)
+  Trial(night, Charge.all.first_where(charge => @is_open(Trial(night, charge))) else first_charge)
 }
 
 // The trial that the page opens at.
@@ -91,7 +92,7 @@ pub fn Record.opening(self) -> Trial {
     }
   }
 
-  start = Trial(@latest_night(), :figs).place()
+  start = Trial(@latest_night(), first_charge).place()
   for step in 0..trial_count {
     invariant every earlier: Trial { way_round(from, earlier) >= step or not @is_open(earlier) }
 
@@ -99,7 +100,7 @@ pub fn Record.opening(self) -> Trial {
     if @is_open(trial) { return trial }
   }
 
-  Trial(1, :figs)
+  Trial(1, first_charge)
 }
 
 // How many trials come before this one, counting from the start of a night and going round.

@@ -1,7 +1,7 @@
 // A trial is one charge, as it's heard on one night.
-import ./charges { Charge }
+import ./charges { Charge, charge_count }
 import ./hearing { Cupful, Hearing }
-import ./lots { lots }
+import ./lots { lot_for }
 import ./lottery { draw_jury }
 import ./shade { Shade }
 
@@ -13,18 +13,21 @@ pub data Trial { night: Night, charge: Charge }
 
 pub fn Trial.new(night: Night, charge: Charge) -> Trial { Trial { night, charge } }
 
-pub const trial_count = 7 * last_night
+pub const trial_count = charge_count * last_night
 
 // Where a trial comes in the month.
 pub type Place = Int where 0 <= it < trial_count
 
-pub fn Trial.place(self) -> Place { (@night - 1) * 7 + Int(@charge) }
+pub fn Trial.place(self) -> Place { (@night - 1) * charge_count + Int(@charge) }
 
-pub fn trial_at(place: Place) -> Trial { Trial(place / 7 + 1, Charge.all[place % 7]) }
+pub fn trial_at(place: Place) -> Trial {
+  Trial(place / charge_count + 1, Charge.all[place % charge_count])
+}
 
 pub const all_trials: List<Trial> = List.filled_by(trial_count, place => trial_at(place))
 
-// The first night follows the last.
+// The first night follows the last. The claims spell out the first and last charges and the thirty
+// nights, so that they don't share a slip with the code.
 pub fn Trial.next(self) -> Trial {
   claim if @charge != :living {
     result.night == @night and Int(result.charge) == Int(@charge) + 1
@@ -35,13 +38,14 @@ pub fn Trial.next(self) -> Trial {
   trial_at((@place() + 1) % trial_count)
 }
 
-// The juries are drawn once, when the page is built, so every player meets the same ones.
-const juries: List<List<Shade>> = all_trials.map(trial => {
+// Night 1's juries were tuned by hand, and each later one is drawn by its lot. That's done once,
+// when the page is built, so every player meets the same ones.
+const all_juries: List<List<Shade>> = all_trials.map(trial => {
   if trial.night == 1 { return trial.charge.first_jury() }
-  draw_jury(trial.charge, lots[trial.night - 2][Int(trial.charge)])
+  draw_jury(trial.charge, lot_for(trial.night, trial.charge))
 })
 
-pub fn Trial.jury(self) -> List<Shade> { juries[@place()] }
+pub fn Trial.jury(self) -> List<Shade> { all_juries[@place()] }
 
 // The dead grow thirstier.
 pub fn Trial.cupful(self) -> Cupful {

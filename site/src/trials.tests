@@ -1,7 +1,6 @@
-import ./charges { Charge }
+import ./first_juries { figs, living, moon, noses, rooster, snoring, stump }
 import ./shade { cup_radius }
 import ./trades { Trade }
-import ./trials { all_trials }
 
 // The most ticks that it takes, in ten minutes, for this shade's raised cup to be under a spot
 // again.

@@ -1,7 +1,7 @@
 // Who sits on each jury on the first night, from the farthest to the nearest. The numbers were
 // tuned so that one unbroken hold loses every trial, and patience can win every vote. Each cup
 // keeps time with its shade's walk, rising once or twice in a lap or three times in two, so that no
-// wait for it is long.
+// wait for it is long. The later nights' juries are drawn after these, by lottery.stet.
 import ./shade { Shade }
 import ./trades { Trade }
 
