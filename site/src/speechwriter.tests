@@ -1,5 +1,4 @@
-import random
-import ./shade { cup_radius }
+import ./fairness { clumsy_losses, unbroken_hold }
 
 test "the speechwriter wins every vote in every trial" {
   trial = all_trials[each(0..all_trials.size)]
@@ -20,35 +19,6 @@ test "the timing from the night before loses, even with the button then held unt
   }
 }
 
-// The hold goes on until the jar is dry.
-pub fn unbroken_hold(from: Int) -> Timing { Timing { holds: [Hold { from, to: from + jarful }] } }
-
-test "one unbroken hold loses, at whichever tick of the first ten seconds it begins" {
-  set_time_limit(120s)
-  trial = all_trials[each(0..all_trials.size)]
-  for from in 0..=600 {
-    hearing = play(trial.open(), unbroken_hold(from))
-    expect hearing.is_over() and not hearing.has_majority()
-  }
-}
-
-// A timing with each press up to `most` ticks early or late. Each keeps its length,
-// since spending more or less water would move all the later aim.
-fn clumsy_timing(timing: Timing, most: Int, seed: Int) -> Timing {
-  var hand = random.new(seed)
-  holds = timing.holds.map(hold => {
-    slip = hand.below(2 * most + 1) - most
-    Hold { from: hold.from + slip, to: hold.to + slip }
-  })
-
-  Timing { holds }
-}
-
-pub fn clumsy_losses(hearing: Hearing, timing: Timing, most: Int, tries: Int = 500) -> Int {
-  seeds = List.filled_by(tries, seed => seed)
-  seeds.count(seed => not play(hearing, clumsy_timing(timing, most, seed)).has_majority())
-}
-
 test "of five hundred hands that are up to a tenth of a second off, none loses a trial" {
   set_time_limit(120s)
   trial = all_trials[each(0..all_trials.size)]
@@ -59,12 +29,6 @@ test "of five hundred hands that are up to 0.3 seconds off, at most 25 lose a tr
   set_time_limit(120s)
   trial = all_trials[each(0..all_trials.size)]
   expect clumsy_losses(trial.open(), winning_timing(trial), 18) <= 25
-}
-
-test "every jury is odd, has no trade twice, and ends with someone who can catch the last drop" {
-  jury = all_trials[each(0..all_trials.size)].jury()
-  expect jury.size % 2 == 1 and Set.of(jury.map(shade => shade.trade)).size == jury.size
-  expect jury[jury.size - 1].nearest - cup_radius <= reach_of_drop(jarful - 1)
 }
 
 test "no press or pause is shorter than a quarter of a second" {

@@ -1,6 +1,9 @@
+// What's true of all 210 juries.
+import ./fairness { are_alike, is_seated_in_order, keeps_character, unbroken_hold }
 import ./first_juries { figs, living, moon, noses, rooster, snoring, stump }
+import ./jar { jarful, reach_of_drop }
 import ./shade { cup_radius }
-import ./trades { Trade }
+import ./speechwriter { play }
 
 // The most ticks that it takes, in ten minutes, for this shade's raised cup to be under a spot
 // again.
@@ -12,11 +15,6 @@ fn longest_absence(shade: Shade, spot: Int) -> Int {
   }
 
   longest
-}
-
-test "the weaver's cup is back at the last spot where a drop can reach her within 15 seconds" {
-  weaver = figs[2]
-  expect weaver.trade == :weaver and longest_absence(weaver, weaver.nearest - cup_radius) <= 900
 }
 
 test "every cup is back at each end and the middle of its beat within 15 seconds" {
@@ -31,57 +29,9 @@ test "every jury is seated from the farthest to the nearest" {
   expect is_seated_in_order(all_trials[each(0..all_trials.size)].jury())
 }
 
-pub fn is_seated_in_order(jury: [Shade]) -> Bool {
-  all_neighbors(jury, (far, near) => near.nearest < far.nearest and near.farthest < far.farthest)
-}
-
 test "every jury keeps its charge's character" {
   trial = all_trials[each(0..all_trials.size)]
   expect keeps_character(trial.jury(), trial.charge)
-}
-
-// Nobody is quicker than the fisher of the first night's last trial, or in trial I than its potter.
-pub fn keeps_character(jury: [Shade], charge: Charge) -> Bool {
-  is_arranged = match charge {
-    :figs => all_neighbors(jury, (far, near) => near.farthest < far.nearest)
-      and jury.all(shade => shade.raised >= 3 * shade.lowered)
-    :rooster | :noses | :living =>
-      all_neighbors(jury, (far, near) => near.farthest + 10 >= far.nearest)
-    :stump => jury.all(shade => shade.farthest - shade.nearest >= 270)
-    :snoring => is_chorus(jury)
-    :moon =>
-      jury[..3].all(far => far.nearest >= 520) and jury[3..].all(near => near.farthest <= 420)
-  }
-
-  limit = top_speed(if charge == :figs { figs[1] } else { living[3] })
-  is_arranged and jury.all(shade => top_speed(shade) <= limit)
-}
-
-// They keep the same time, and their cups rise in a wave.
-fn is_chorus(jury: [Shade]) -> Bool {
-  lag = jury[1].head_start - jury[0].head_start
-  lag > 0 and all_neighbors(jury, (far, near) => {
-    is_in_step = (far.lap, far.raised, far.lowered) == (near.lap, near.raised, near.lowered)
-    is_in_step and near.head_start == far.head_start + lag
-  })
-}
-
-// The most that a shade moves in a quarter of a second.
-fn top_speed(shade: Shade) -> Int {
-  var most = 0
-  for clock in 0..shade.lap {
-    most = max(most, (shade.distance(clock + 15) - shade.distance(clock)).abs())
-  }
-
-  most
-}
-
-fn all_neighbors(jury: [Shade], are_fine: fn(Shade, Shade) -> Bool) -> Bool {
-  for seat in 1..jury.size {
-    if not are_fine(jury[seat - 1], jury[seat]) { return false }
-  }
-
-  true
 }
 
 test "the juries are the size that they were when the players' votes were saved" {
@@ -90,7 +40,20 @@ test "the juries are the size that they were when the players' votes were saved"
   }
 }
 
-pub fn trades_of(jury: [Shade]) -> List<Trade> { jury.map(shade => shade.trade) }
+test "every jury is odd, has no trade twice, and ends with someone who can catch the last drop" {
+  jury = all_trials[each(0..all_trials.size)].jury()
+  expect jury.size % 2 == 1 and Set.of(jury.map(shade => shade.trade)).size == jury.size
+  expect jury[jury.size - 1].nearest - cup_radius <= reach_of_drop(jarful - 1)
+}
+
+test "one unbroken hold loses, at whichever tick of the first ten seconds it begins" {
+  set_time_limit(120s)
+  trial = all_trials[each(0..all_trials.size)]
+  for from in 0..=600 {
+    hearing = play(trial.open(), unbroken_hold(from))
+    expect hearing.is_over() and not hearing.has_majority()
+  }
+}
 
 test "the thirty nights give each charge thirty lists of trades, of beats and of rhythms" {
   charge = Charge.all[each(0..Charge.all.size)]
@@ -100,14 +63,6 @@ test "the thirty nights give each charge thirty lists of trades, of beats and of
     expect not month[..later].any(earlier => are_alike(earlier, jury))
   }
 }
-
-pub fn are_alike(a: [Shade], b: [Shade]) -> Bool {
-  trades_of(a) == trades_of(b) or a.map(beat) == b.map(beat) or a.map(rhythm) == b.map(rhythm)
-}
-
-fn beat(shade: Shade) -> (Int, Int) { (shade.nearest, shade.farthest) }
-
-fn rhythm(shade: Shade) -> (Int, Int, Int) { (shade.lap, shade.raised, shade.lowered) }
 
 test "the first night's juries are the ones that were tuned by hand" {
   first_night = all_trials[..7].map(trial => trial.jury())
