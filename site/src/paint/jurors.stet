@@ -1,16 +1,14 @@
-// Draws a juror, in their sign or on the floor.
+// Draws a juror, in their sign or on the floor, and what they cry out.
 import browser
-import ../hearing { Hearing }
-import ../last_chance { last_chance, next_to_be_lost, notice_for }
-import ../shade { cup_radius }
 import ../sitting { Sitting }
 import ../trades { Trade }
-import ./brush { Sheet, dot, faded, fill, paint_sheet, placed, rule }
+import ./banner
+import ./brush { Sheet, faded, paint_sheet, placed }
 import ./colors
 import ./cups
 import ./figures { Figure, pallor }
-import ./layout { cups_y, floor_y, spout_x, x_at }
-import ./letters { Inscription, inscribe }
+import ./layout { spout_x, x_at }
+import ./letters { inscribe }
 import ./person
 import ./pose { Pose }
 import ./signs
@@ -81,49 +79,15 @@ pub fn draw_remark(pen: CanvasRenderingContext2D, sitting: Sitting, seat: Int) {
 
   shade = sitting.hearing.jury[seat]
   remark = inscribe(shade.trade.memory)
-  half = half_banner(remark, 13.0)
+  half = banner.half_width(remark, 13.0)
   x = x_at(shade.distance(sitting.hearing.clock - age)) - 50.0
   middle = Point(x.clamp(half + 12.0, spout_x - half), 352.0 - F64(age) * 0.4)
   faded(pen, F64(remark_ticks - age) / 20.0, () => {
     placed(pen, middle, scale: smooth(F64(age) / 10.0), turn: -0.03, () => {
-      draw_banner(pen, remark, 13.0, colors.chalk, "#7d1f1c")
+      banner.draw(pen, remark, 13.0, colors.chalk, "#7d1f1c")
     })
   })
 }
-
-// Chalks the beat of whoever would be lost next, up to a post from which they need every drop.
-pub fn draw_last_chance(pen: CanvasRenderingContext2D, hearing: Hearing) {
-  seat = next_to_be_lost(hearing) else return
-  shade = hearing.jury[seat]
-  spot = last_chance(hearing, seat)
-  for distance in spot..shade.farthest + cup_radius by 9 {
-    dot(pen, Point(x_at(distance), cups_y), 1.3, "#e8b03c90")
-  }
-
-  // It rises well above the cups, and its banner is below the puddles.
-  (top, foot) = (cups_y - 76.0, floor_y + 27.0)
-  notice = inscribe(notice_for(shade))
-  placed(pen, Point(x_at(spot), 0.0), () => {
-    for (color, width) in [(colors.soot, 12.0), (colors.ochre, 7.0)] {
-      rule(pen, [Point(0.0, top), Point(0.0, foot)], color, width)
-    }
-
-    fill(pen, [Point(0.0, top), Point(40.0, top + 14.0), Point(0.0, top + 28.0)], colors.ochre)
-  })
-
-  // A long trade's banner is moved along, if it would hang out of the picture.
-  middle = Point(max(x_at(spot), half_banner(notice, 14.0) + 8.0), foot)
-  placed(pen, middle, () => draw_banner(pen, notice, 14.0, colors.ochre, colors.soot))
-}
-
-fn draw_banner(pen: CanvasRenderingContext2D, words: Inscription, size: F64, color: Str, ink: Str) {
-  half = half_banner(words, size)
-  end = [Point(half, -15.0), Point(half - 10.0, 0.0), Point(half, 15.0)]
-  fill(pen, end.map(corner => Point(-corner.x, -corner.y)) + end, color)
-  words.draw(pen, Point(0.0, 0.0), size, ink)
-}
-
-fn half_banner(words: Inscription, size: F64) -> F64 { words.width_at(size) / 2.0 + 20.0 }
 
 fn draw_arm_and_cup(pen: CanvasRenderingContext2D, pose: Pose, fullness: F64, is_won: Bool) {
   (skin, ink) = if is_won { (colors.skin, colors.soot) } else { (pallor.skin[..], pallor.ink[..]) }

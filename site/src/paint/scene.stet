@@ -4,6 +4,7 @@ import ../sitting { Sitting }
 import ../speeches { spoken }
 import ../trades { Trade }
 import ./brush { Area, Sheet, paint_sheet }
+import ./gold_post
 import ./jurors { Juror }
 import ./layout { height, width }
 import ./moon
@@ -36,7 +37,7 @@ pub fn Scenery.draw(self, pen: CanvasRenderingContext2D, sitting: Sitting, secon
   rostrum.draw_water(pen, hearing.water(), seconds)
   rostrum.draw_gesture(pen, hearing.is_pouring(), seconds)
   @draw_jury(pen, sitting, seconds)
-  if sitting.phase == :pleading { jurors.draw_last_chance(pen, hearing) }
+  if sitting.phase == :pleading { gold_post.draw(pen, hearing) }
   if sitting.phase != :charge { stream.draw_aim(pen, hearing) }
   stream.draw(pen, hearing)
   for word in spoken(sitting.trial.charge, hearing) { words.draw(pen, word, hearing) }
