@@ -135,35 +135,46 @@ footer {
 .prompt { color: var(--faded); text-align: right }
 mark { padding: 0; background: none; color: var(--water) }
 
-/* A board stands in the street, under the signs, and is scaled with the picture. */
+/* This is the paint that every board has. Its place and its size are given below, for each kind. */
 .board {
   --faded: #6b573f;
   --water: #075a70;
-  position: absolute;
-  top: 62%;
-  left: 15%;
   display: grid;
-  gap: 0.6em;
-  width: 60%;
-  padding: 1.4em 2.4em;
   border: 2px solid var(--soot);
   background: url(/flakes.svg) 0 0 / 100% 100%, var(--grain), #e9dab4;
   box-shadow: inset 0 0 3em #8a5a2a55, 0 0.5em 1.5em #000a;
   outline: 0.16em solid #a3322ab0;
   outline-offset: -0.75em;
   color: var(--soot);
+  text-align: center;
+}
+
+.board > * { margin: 0 }
+.board h2 { color: var(--madder) }
+.board .lettering { margin-inline: auto; stroke: currentColor }
+
+@media (prefers-reduced-motion: no-preference) {
+  .board { transition: opacity 0.4s, scale 0.4s }
+  @starting-style { .board { opacity: 0; scale: 0.96 } }
+}
+
+/* A charge or a verdict stands in the street, under the signs, and is scaled with the picture. */
+.stage .board {
+  position: absolute;
+  top: 62%;
+  left: 15%;
+  gap: 0.6em;
+  width: 60%;
+  padding: 1.4em 2.4em;
   font-size: 1.4cqw;
   line-height: 1.35;
-  text-align: center;
   translate: 0 -50%;
   rotate: -0.6deg;
 }
 
-.board.charge { top: 98%; translate: 0 -100% }
-.board > * { margin: 0 }
-.board h2 { color: var(--madder); font-size: 2.9em }
+.stage .charge { top: 98%; translate: 0 -100% }
+.stage h2 { font-size: 2.9em }
 .board h2.won, .board b { color: var(--water) }
-.board .lettering { margin-inline: auto; stroke: currentColor }
 .board .lead { font-size: 1.2em; font-weight: bold; text-wrap: balance }
 .board .transcript { font-size: 0.92em }
 .board mark { background: #55d6e055 }
@@ -173,7 +184,7 @@ mark { padding: 0; background: none; color: var(--water) }
 .unsaved { background: var(--madder); color: var(--chalk); font-size: max(1em, 0.75rem); line-height: 1.2 }
 .small-print { color: var(--faded); font-size: 0.8em; letter-spacing: 0.1em; text-transform: uppercase }
 
-/* The calendar is a board too, but it's scaled with the window, and never has to be scrolled. */
+/* The calendar hangs in the middle of the window and is scaled with it, so it never has to be scrolled. */
 .calendar {
   position: fixed;
   inset: 0;
@@ -186,11 +197,9 @@ mark { padding: 0; background: none; color: var(--water) }
   padding: 1.3em;
   font-size: clamp(0.75rem, min(2vw, 3.7vh), 1.15rem);
   line-height: 1.15;
-  translate: none;
-  rotate: none;
 }
 
-.board.calendar h2 { padding-block: 0.15em; font-size: 1.9em }
+.calendar h2 { padding-block: 0.15em; font-size: 1.9em }
 .calendar button { color: inherit; text-align: center }
 .calendar button:focus-visible { outline: 3px solid var(--water); outline-offset: 0 }
 .close { position: absolute; top: 0.8em; right: 0.8em; display: grid; place-items: center; width: 3.2em; height: 3.2em }
@@ -217,11 +226,6 @@ mark { padding: 0; background: none; color: var(--water) }
 @media (orientation: portrait), (max-width: 35rem) {
   .calendar { width: 26em; font-size: clamp(0.75rem, min(3.75vw, 2.3vh), 1.15rem) }
   .nights { grid-template-columns: repeat(5, 1fr) }
-}
-
-@media (prefers-reduced-motion: no-preference) {
-  .board { transition: opacity 0.4s, scale 0.4s }
-  @starting-style { .board { opacity: 0; scale: 0.96 } }
 }
 
 /* In a narrow window the docket closes up, to leave room for the title. */
@@ -251,7 +255,7 @@ mark { padding: 0; background: none; color: var(--water) }
   nav { margin: 0 }
   .docket .ghost:not(.icon) { gap: 0.2rem; padding-inline: 1vw; font-size: min(4vw, 1em) }
   .stage .board { position: static; width: auto; margin: 0.9rem 0.7rem 0; padding-inline: 1.6em; font-size: 0.9rem; translate: none }
-  .board h2 { font-size: 2.1em }
+  .stage h2 { font-size: 2.1em }
   .banner { display: block }
   footer { flex-direction: column; gap: 0.7rem; padding: 0.9rem 1rem 1.2rem; text-align: center }
   .caption { flex: none }
