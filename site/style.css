@@ -33,7 +33,7 @@ main {
   outline: none;
 }
 
-header { display: flex; align-items: center; gap: 0.5rem 1rem; min-height: 3.5rem; padding: 0 1rem }
+header { display: flex; align-items: center; gap: 0.5rem 1rem; min-height: 3.5rem; padding: 0 1rem; container: bar / inline-size }
 h1 { flex: 1; margin: 0; color: var(--ochre); font-size: 1.9rem; container: title / inline-size }
 .lettering { display: block; max-width: 100%; height: 1em; fill: currentColor }
 
@@ -61,6 +61,12 @@ nav { margin-inline-end: 0.6rem }
 .trial.acquitted, .trial.unanimous { background: var(--grain), var(--ochre); color: var(--soot) }
 .trial.unanimous::after { content: "★"; position: absolute; top: -0.1rem; right: 0; color: var(--madder); font-size: 0.8rem }
 .trial[aria-current="true"] { box-shadow: 0 0 0 2px var(--chalk) }
+
+/* In a narrow bar the docket closes up, to leave room for the title. A stacked header isn't a bar. */
+@container bar (width < 58rem) {
+  .docket .ghost:not(.icon) { gap: 0.25rem; padding-inline: 0.2rem }
+  .trial { width: 2rem }
+}
 
 .stage { position: relative; container-type: inline-size }
 
@@ -223,32 +229,29 @@ mark { padding: 0; background: none; color: var(--water) }
 .night.acquitted::after { content: "✓" }
 .night.unanimous::after { content: "★"; color: var(--madder) }
 
-@media (orientation: portrait), (max-width: 35rem) {
+/* In any upright window, or a very small one, the nights are in rows of five. */
+@media (orientation: portrait), (width <= 35rem) {
   .calendar { width: 26em; font-size: clamp(0.75rem, min(3.75vw, 2.3vh), 1.15rem) }
   .nights { grid-template-columns: repeat(5, 1fr) }
 }
 
-/* In a narrow window the docket closes up, to leave room for the title. */
-@media (min-width: 35.01rem) and (orientation: landscape), (min-width: 56.01rem) {
-  header { container: bar / inline-size }
+/*
+Every window gets just one of four layouts. The rules above are the wide one, and each query below
+turns that into another. A rem is usually 16 pixels.
 
-  @container bar (width < 58rem) {
-    .docket .ghost:not(.icon) { gap: 0.25rem; padding-inline: 0.2rem }
-    .trial { width: 2rem }
-  }
-}
+  Layout    Its windows                                                         Such as
+  stacked   upright and up to 56rem wide, or any that's up to 35rem wide        390 by 664
+  short     sideways, over 35rem wide, and up to 38rem tall                     844 by 390
+  narrow    sideways, over 38rem tall, and up to 62rem wide                     900 by 664
+  wide      all the rest                                                        1280 by 720
 
-/* In a narrow window the caption gets a row of its own. */
-@media (max-width: 62rem) and (min-height: 38.01rem) and (orientation: landscape) {
-  main { width: min(100%, 200dvh - 25rem) }
-  footer { flex-wrap: wrap; justify-content: space-between; gap: 0.5rem; padding-top: 0.8rem }
-  .caption { flex: 100%; order: 1; min-height: 2.8em }
-}
+The calendar goes by its own query, above.
+*/
 
-/* On an upright phone the board goes under the picture, and the button under the thumb. */
-@media (max-width: 56rem) and (orientation: portrait), (max-width: 35rem) {
+/* Stacked: the board goes under the picture, and the button under the thumb. */
+@media (orientation: portrait) and (width <= 56rem), (width <= 35rem) {
   main { grid-template-rows: auto auto 1fr }
-  header { flex-direction: column; padding: 0.7rem 0.5rem 0.4rem }
+  header { flex-direction: column; padding: 0.7rem 0.5rem 0.4rem; container: none }
   h1 { flex: none; width: 100%; font-size: 1.6rem }
   h1 .lettering { margin-inline: auto }
   .docket { flex-wrap: wrap; justify-content: center }
@@ -261,18 +264,18 @@ mark { padding: 0; background: none; color: var(--water) }
   .caption { flex: none }
   .prompt { display: none }
   #button { width: 100%; height: 5rem; margin-top: auto }
+
+  /* With the height for it, the button stays put when a board scrolls, and a speech fits above it. */
+  @media (orientation: portrait) and (height >= 30rem) {
+    canvas, .banner { max-width: 80dvh; margin-inline: auto }
+    footer { --button-height: min(5rem, 11dvh); padding-bottom: calc(var(--button-height) + 1.9rem) }
+    .caption { font-size: clamp(0.8rem, 2.4dvh, 1em) }
+    #button { position: fixed; bottom: 1.2rem; width: calc(100% - 2rem); height: var(--button-height) }
+  }
 }
 
-/* The button stays there when a board makes the page scroll, and a speech fits above it. */
-@media (max-width: 56rem) and (min-height: 30rem) and (orientation: portrait) {
-  canvas, .banner { max-width: 80dvh; margin-inline: auto }
-  footer { --button-height: min(5rem, 11dvh); padding-bottom: calc(var(--button-height) + 1.9rem) }
-  .caption { font-size: clamp(0.8rem, 2.4dvh, 1em) }
-  #button { position: fixed; bottom: 1.2rem; width: calc(100% - 2rem); height: var(--button-height) }
-}
-
-/* In a short window the bars shrink, to leave the height to the picture. */
-@media (max-height: 38rem) and (min-width: 35.01rem) and (orientation: landscape) {
+/* Short: the bars shrink, to leave the height to the picture. */
+@media (orientation: landscape) and (width > 35rem) and (height <= 38rem) {
   main { width: 100%; font-size: 0.8rem }
   .stage { width: min(100%, 200dvh - 11.5rem); margin-inline: auto }
   header { min-height: 2.4rem }
@@ -284,12 +287,19 @@ mark { padding: 0; background: none; color: var(--water) }
   .tally dd { font-size: 1.1rem }
   .caption { line-height: 1.2 }
   #button { width: 10rem; height: 2.6rem; font-size: 1rem }
+
+  /* On a small phone the caption gets a row of its own, and a board takes more of the picture. */
+  @media (width <= 48rem) {
+    .stage { width: min(100%, 200dvh - 16rem) }
+    .stage .board { top: 98%; left: 2%; width: 82%; font-size: 1.9cqw; translate: 0 -100% }
+    footer { flex-wrap: wrap; justify-content: space-between; row-gap: 0; height: 5.5rem }
+    .caption { flex: 100%; order: 1; height: 2.4em }
+  }
 }
 
-/* If it's narrow as well, the caption gets a row of its own there too. */
-@media (max-height: 38rem) and (35.01rem <= width <= 48rem) and (orientation: landscape) {
-  .stage { width: min(100%, 200dvh - 16rem) }
-  .stage .board { top: 98%; left: 2%; width: 82%; font-size: 1.9cqw; translate: 0 -100% }
-  footer { flex-wrap: wrap; justify-content: space-between; row-gap: 0; height: 5.5rem }
-  .caption { flex: 100%; order: 1; height: 2.4em }
+/* Narrow: the caption gets a row of its own. */
+@media (orientation: landscape) and (height > 38rem) and (width <= 62rem) {
+  main { width: min(100%, 200dvh - 25rem) }
+  footer { flex-wrap: wrap; justify-content: space-between; gap: 0.5rem; padding-top: 0.8rem }
+  .caption { flex: 100%; order: 1; min-height: 2.8em }
 }
